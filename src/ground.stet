@@ -1,0 +1,133 @@
+// Reads a ground file. README.md describes the format.
+import ./grid { Point }
+import ./moves { Move }
+
+// This is far beyond any lace, and keeps the products of coordinates from overflowing.
+const max_number = 1_000_000
+
+// `targets` are the places of the stitches that its two pairs go to, which may be in other tiles.
+pub data Stitch { name: Text, place: Point, moves: List<Move>, targets: [Point; 2] }
+
+// What the lacemaker wrote. Whether it makes lace is for the mesh module to say.
+pub data Ground { name: Text, tile: Point, stitches: List<Stitch> }
+
+pub data Mistake { line: Int? = none, message: Text }
+
+pub Mistake is Shown {
+  fn text(self) -> Text {
+    if @line is some(line) { "line {line}: {@message}" } else { @message }
+  }
+}
+
+// The lines that have been read so far.
+type Draft {
+  name: Text = "Lace ground",
+  tile: Point? = none,
+  stitches: List<Stitch> = [],
+  settings_seen: Set<Text> = Set(),
+}
+
+pub fn parse(text: Str) -> Ground {
+  var draft = Draft {}
+  for index, line in text.trim_prefix("\u{feff}").lines() {
+    draft.read_line(line.words().list()) catch mistake {
+      fail Mistake { line: index + 1, message: mistake.message }
+    }
+  }
+
+  tile = draft.tile else fail Mistake { message: "there's no tile line, such as: tile 2,2" }
+  if draft.stitches.is_empty() { fail Mistake { message: "there are no stitches" } }
+  Ground { name: draft.name, tile, stitches: draft.stitches }
+}
+
+fn Draft.read_line(edit self, words: [Str]) {
+  keyword = words.first() else return
+  if keyword.starts_with("#") { return }
+  if words.any(word => word.char_list().any(letter => letter.is_unsafe_to_print())) {
+    fail Mistake { message: "there's a control character" }
+  }
+
+  if keyword == "stitch" { return @add_stitch(parse_stitch(words)) }
+  if @settings_seen.has(keyword) { fail Mistake { message: "there's already a {keyword} line" } }
+  @settings_seen.add(keyword)
+  match words {
+    ["name", _, ..] => @name = words[1..].join(" ")
+    ["tile", size] => @tile = parse_tile(size)
+    else => fail expected(keyword)
+  }
+}
+
+// The mistake of a line that doesn't have the right form.
+fn expected(keyword: Str) -> Mistake {
+  form = match keyword {
+    "name" => "name TITLE"
+    "tile" => "tile COLUMNS,ROWS"
+    "stitch" => "stitch NAME at X,Y MOVES to X,Y X,Y"
+    else => return Mistake { message: "a line can't begin with {keyword}" }
+  }
+
+  Mistake { message: "expected: {form}" }
+}
+
+fn Draft.add_stitch(edit self, take stitch: Stitch) {
+  tile = @tile else fail Mistake { message: "the tile line has to come before the stitches" }
+  if stitch.place.within(tile) != stitch.place {
+    last = tile.minus(Point { x: 1, y: 1 })
+    fail Mistake { message: "{stitch.place} is outside the tile, which runs from 0,0 to {last}" }
+  }
+
+  for other in @stitches {
+    if other.name == stitch.name {
+      fail Mistake { message: "there's already a stitch {other.name}" }
+    }
+
+    if other.place == stitch.place {
+      fail Mistake { message: "stitch {other.name} is already at {other.place}" }
+    }
+  }
+
+  for target in stitch.targets {
+    step = target.minus(stitch.place)
+    if step.x.abs() > tile.x or step.y.abs() > tile.y {
+      fail Mistake { message: "{target} is more than a tile away, so use a larger tile" }
+    }
+  }
+
+  @stitches.push(stitch)
+}
+
+fn parse_stitch(words: [Str]) -> Stitch {
+  if words is ["stitch", name, "at", _, _, "to", ..] and words.size != 8 {
+    sent = (words.size - 6).with_noun("pair", "pairs")
+    fail Mistake { message: "stitch {name} sends out {sent}, and a stitch sends out two" }
+  }
+
+  ["stitch", name, "at", place, letters, "to", first, second] = words else fail expected("stitch")
+  sequence = moves.parse(letters)
+    else fail Mistake { message: "{letters} should be made of C, T, L and R, with at most one p" }
+
+  Stitch {
+    name,
+    place: parse_point(place),
+    moves: sequence,
+    targets: [parse_point(first), parse_point(second)],
+  }
+}
+
+fn parse_tile(word: Str) -> Point {
+  size = parse_point(word)
+  if size.x < 1 or size.y < 1 { fail Mistake { message: "a tile needs a column and a row" } }
+  size
+}
+
+fn parse_point(word: Str) -> Point {
+  (x, some(y)) = word.cut(',')
+    else fail Mistake { message: "{word} should be two numbers, as in 1,2" }
+  Point { x: parse_number(x, -max_number), y: parse_number(y, -max_number) }
+}
+
+fn parse_number(word: Str, least: Int) -> Int {
+  if word.to_int() is some(number) and least <= number <= max_number { return number }
+  range = "{least.with_commas()} to {max_number.with_commas()}"
+  fail Mistake { message: "\"{word}\" should be a whole number from {range}" }
+}

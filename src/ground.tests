@@ -1,0 +1,51 @@
+fn refusal(text: Str) -> Text {
+  _ = parse(text) catch mistake { return "{mistake}" }
+  "accepted"
+}
+
+test "reads a ground, with comments, tabs and Windows line ends" {
+  text =
+    "\u{feff}# A net\r\nname  Point de  Tulle\r\n\r\ntile 1,2\r\n\tstitch é at 0,1 ct to -1,2 1,3"
+  stitch = Stitch {
+    name: "é",
+    place: Point { x: 0, y: 1 },
+    moves: [:cross, :twist, :pin],
+    targets: [Point { x: -1, y: 2 }, Point { x: 1, y: 3 }],
+  }
+
+  ground = parse(text)
+  expect ground.name == "Point de Tulle"
+  expect ground.tile == Point { x: 1, y: 2 }
+  expect ground.stitches == [stitch]
+}
+
+test refusal {
+  ""                             => "there's no tile line, such as: tile 2,2"
+  "tile 2,2"                     => "there are no stitches"
+  "tile 2 2"                     => "line 1: expected: tile COLUMNS,ROWS"
+  "tile 2"                       => "line 1: 2 should be two numbers, as in 1,2"
+  "tile 0,2"                     => "line 1: a tile needs a column and a row"
+  "tile 1,1000001"               => `line 1: "1000001" should be a whole number from -1,000,000 to 1,000,000`
+  "tile 2,2\n\ntile 2,2"         => "line 3: there's already a tile line"
+  "title Rose"                   => "line 1: a line can't begin with title"
+  "name \u{1b}[2J"               => "line 1: there's a control character"
+  "stitch a at 0,0 C to 0,1 1,0" => "line 1: the tile line has to come before the stitches"
+}
+
+// Why this line is refused, after a good stitch.
+fn stitch_refusal(line: Str) -> Text {
+  refusal("tile 2,2\nstitch a at 0,0 CT to -1,1 1,1\nstitch {line}").trim_prefix("line 3: ")
+}
+
+test stitch_refusal {
+  "b at 1,1 CT to -1,3 3,-1"   => "accepted"
+  "b 1,1 CT 0,2 2,2"           => "expected: stitch NAME at X,Y MOVES to X,Y X,Y"
+  "b at 1,1 CT to 0,2"         => "stitch b sends out 1 pair, and a stitch sends out two"
+  "b at 1,1 CT to 0,2 1,2 2,2" => "stitch b sends out 3 pairs, and a stitch sends out two"
+  "b at 1,1 CX to 0,2 2,2"     => "CX should be made of C, T, L and R, with at most one p"
+  "a at 1,1 CT to 0,2 2,2"     => "there's already a stitch a"
+  "b at 0,0 CT to 0,2 2,2"     => "stitch a is already at 0,0"
+  "b at 2,1 CT to 0,2 2,2"     => "2,1 is outside the tile, which runs from 0,0 to 1,1"
+  "b at 1,-1 CT to 0,0 2,0"    => "1,-1 is outside the tile, which runs from 0,0 to 1,1"
+  "b at 1,1 CT to 0,2 4,2"     => "4,2 is more than a tile away, so use a larger tile"
+}
