@@ -1,0 +1,104 @@
+// Joins a ground's stitches into an endless mesh, and refuses one that can't be made.
+import ./grid { Point }
+import ./ground { Ground, Stitch }
+import ./order { Feed }
+
+// A pair's way from one stitch of the tile to another, and how far that is.
+pub data Link { from: Size, to: Size, step: Point }
+
+pub type Mesh {
+  pub readonly tile: Point,
+  pub readonly stitches: List<Stitch>,
+  pub readonly links: List<Link>,
+}
+  // Every stitch takes exactly two pairs in and sends two out.
+  claim every stitch in 0..@stitches.size { @links.count(link => link.to == stitch) == 2 }
+  claim every stitch in 0..@stitches.size { @links.count(link => link.from == stitch) == 2 }
+
+// Why a ground can't be made. Stitches are given by name.
+pub type Flaw =
+  | no_stitch(from: Text, target: Point)
+  | wrong_arrivals(stitch: Text, pairs: Size)
+  | circular(List<Text>)
+
+pub Flaw is Shown {
+  fn text(self) -> Text {
+    match self {
+      :no_stitch(from, target) => "stitch {from} sends a pair to {target}, where there's no stitch"
+      :wrong_arrivals(stitch, pairs) =>
+        "stitch {stitch} takes in {pairs.with_noun("pair", "pairs")}, and a stitch takes in two"
+      :circular(names) =>
+        "circular dependency: {names.join(" feeds ")} feeds {names[0]}, so none can be worked first"
+    }
+  }
+}
+
+pub fn Mesh.new(ground: Ground) -> Mesh {
+  claim if succeeds { result.stitches == ground.stitches }
+
+  links = find_links(ground)
+  check_arrivals(ground, links)
+  check_circles(ground, links)
+  Mesh { tile: ground.tile, stitches: ground.stitches, links }
+}
+
+fn find_links(ground: Ground) -> List<Link> {
+  claim if succeeds {
+    every stitch in 0..ground.stitches.size { result.count(link => link.from == stitch) == 2 }
+  }
+
+  var links = List<Link>()
+  for from, stitch in ground.stitches {
+    invariant every other in 0..ground.stitches.size {
+      links.count(link => link.from == other) == if other < from { 2 } else { 0 }
+    }
+
+    links.push(link_to(ground, from, stitch.targets[0]))
+    links.push(link_to(ground, from, stitch.targets[1]))
+  }
+
+  links
+}
+
+fn link_to(ground: Ground, from: Size, target: Point) -> Link {
+  stitch = ground.stitches[from]
+  place = target.within(ground.tile)
+  to = ground.stitches.find_where(other => other.place == place)
+    else fail Flaw.no_stitch(stitch.name, target)
+  Link { from, to, step: target.minus(stitch.place) }
+}
+
+fn check_arrivals(ground: Ground, links: [Link]) {
+  claim succeeds
+    == every stitch in 0..ground.stitches.size { links.count(link => link.to == stitch) == 2 }
+
+  for index, stitch in ground.stitches {
+    pairs = links.count(link => link.to == index)
+    if pairs != 2 { fail Flaw.wrong_arrivals(stitch.name, pairs) }
+  }
+}
+
+// Where each tile starts, in a patch of three by three.
+fn patch(tile: Point) -> List<Point> {
+  List.filled_by(9, i => Point { x: i % 3 * tile.x, y: i / 3 * tile.y })
+}
+
+// A stitch that feeds its own copy in another tile isn't waiting for itself, so this looks in a
+// patch of the mesh and not in the tile.
+fn check_circles(ground: Ground, links: [Link]) {
+  corners = patch(ground.tile)
+  count = ground.stitches.size
+  var feeds = List<Feed>()
+  for from_tile, corner in corners {
+    for link in links {
+      target = corner.plus(ground.stitches[link.from].place).plus(link.step)
+      if corners.find(target.minus(ground.stitches[link.to].place)) is some(to_tile) {
+        feeds.push(Feed { from: from_tile * count + link.from, to: to_tile * count + link.to })
+      }
+    }
+  }
+
+  _ = order.find(corners.size * count, feeds) catch circle {
+    fail Flaw.circular(circle.steps.map(step => ground.stitches[step % count].name))
+  }
+}
