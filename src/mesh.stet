@@ -1,5 +1,5 @@
 // Joins a ground's stitches into an endless mesh, and refuses one that can't be made.
-import ./grid { Point }
+import ./grid { Point, Segment }
 import ./ground { Ground, Stitch }
 import ./order { Feed }
 
@@ -20,6 +20,7 @@ pub type Flaw =
   | no_stitch(from: Text, target: Point)
   | wrong_arrivals(stitch: Text, pairs: Size)
   | circular(List<Text>)
+  | collision(Segment, Segment)
 
 pub Flaw is Shown {
   fn text(self) -> Text {
@@ -29,6 +30,7 @@ pub Flaw is Shown {
         "stitch {stitch} takes in {pairs.with_noun("pair", "pairs")}, and a stitch takes in two"
       :circular(names) =>
         "circular dependency: {names.join(" feeds ")} feeds {names[0]}, so none can be worked first"
+      :collision(a, b) => "the pair from {a.start} to {a.end} meets the pair from {b.start} to {b.end} outside a stitch"
     }
   }
 }
@@ -39,6 +41,7 @@ pub fn Mesh.new(ground: Ground) -> Mesh {
   links = find_links(ground)
   check_arrivals(ground, links)
   check_circles(ground, links)
+  check_collisions(ground, links)
   Mesh { tile: ground.tile, stitches: ground.stitches, links }
 }
 
@@ -100,5 +103,24 @@ fn check_circles(ground: Ground, links: [Link]) {
 
   _ = order.find(corners.size * count, feeds) catch circle {
     fail Flaw.circular(circle.steps.map(step => ground.stitches[step % count].name))
+  }
+}
+
+// No link is longer than a tile, so any collision in the mesh has a copy in the patch.
+fn check_collisions(ground: Ground, links: [Link]) {
+  var segments = List<Segment>()
+  for corner in patch(ground.tile) {
+    for link in links {
+      start = corner.plus(ground.stitches[link.from].place)
+      segments.push(Segment { start, end: start.plus(link.step) })
+    }
+  }
+
+  segments.sort_by(segment => segment.top())
+  for index, segment in segments {
+    for other in segments[index + 1..] {
+      if other.top() > segment.bottom() { break }
+      if segment.collides(other) { fail Flaw.collision(segment, other) }
+    }
   }
 }

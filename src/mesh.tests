@@ -35,3 +35,12 @@ test "a circle is found where four tiles meet" {
   expect verdict("2,2", ["a 1,1 2,1 1,3", "b 0,1 0,2 0,3", "c 0,0 -1,0 0,2", "d 1,0 1,-1 1,2"])
     == "circular dependency: b feeds c feeds d feeds a feeds b, so none can be worked first"
 }
+
+test "pairs may only meet at a stitch" {
+  expect verdict("1,1", ["a 0,0 -1,1 1,1"])
+    == "the pair from 0,0 to 1,1 meets the pair from 1,0 to 0,1 outside a stitch"
+  expect verdict("1,1", ["a 0,0 0,1 0,1"])
+    == "the pair from 0,0 to 0,1 meets the pair from 0,0 to 0,1 outside a stitch"
+  expect verdict("1,2", ["a 0,0 1,0 0,2", "b 0,1 -1,1 0,3"])
+    == "the pair from 0,0 to 0,2 meets the pair from 0,1 to -1,1 outside a stitch"
+}
