@@ -8,6 +8,7 @@ pub Point is Shown {
 
 pub fn Point.plus(self, other: Point) -> Point { Point { x: @x + other.x, y: @y + other.y } }
 pub fn Point.minus(self, other: Point) -> Point { Point { x: @x - other.x, y: @y - other.y } }
+pub fn Point.opposite(self) -> Point { Point { x: -@x, y: -@y } }
 
 // The same point in the tile that starts at 0,0.
 pub fn Point.within(self, tile: Point) -> Point {

@@ -1,4 +1,8 @@
 // Joins a ground's stitches into an endless mesh, and refuses one that can't be made.
+//
+// A *lane* is the way of one position on the pillow: it enters each stitch as the left or the right
+// pair, and leaves on that same side, whatever the threads do. Lanes touch at stitches and never
+// cross. If each of them runs down the pillow, any run of neighboring lanes makes a strip.
 import ./grid { Point, Segment }
 import ./ground { Ground, Stitch }
 import ./order { Feed }
@@ -6,10 +10,19 @@ import ./order { Feed }
 // A pair's way from one stitch of the tile to another, and how far that is.
 pub data Link { from: Size, to: Size, step: Point }
 
+pub type Side = left | right
+
+// A lane passes through the copy of a stitch that's at `place`, as its left or its right pair.
+pub data Visit { stitch: Size, side: Side, place: Point }
+
+// The positions in `links` of a stitch's pairs, the left one first.
+data Junction { inputs: [Size; 2], outputs: [Size; 2] }
+
 pub type Mesh {
   pub readonly tile: Point,
   pub readonly stitches: List<Stitch>,
   pub readonly links: List<Link>,
+  junctions: List<Junction>,
 }
   // Every stitch takes exactly two pairs in and sends two out.
   claim every stitch in 0..@stitches.size { @links.count(link => link.to == stitch) == 2 }
@@ -21,6 +34,9 @@ pub type Flaw =
   | wrong_arrivals(stitch: Text, pairs: Size)
   | circular(List<Text>)
   | collision(Segment, Segment)
+  | alternating(Text)
+  | drifting(stitch: Text, shift: Point)
+  | ribbons(Text)
 
 pub Flaw is Shown {
   fn text(self) -> Text {
@@ -31,6 +47,10 @@ pub Flaw is Shown {
       :circular(names) =>
         "circular dependency: {names.join(" feeds ")} feeds {names[0]}, so none can be worked first"
       :collision(a, b) => "the pair from {a.start} to {a.end} meets the pair from {b.start} to {b.end} outside a stitch"
+      :alternating(stitch) =>
+        "a pair leaves stitch {stitch} between the two that enter it, which have to be neighbors"
+      :drifting(stitch, shift) => "the pairs through stitch {stitch} drift by {shift}, and a strip needs them to run straight down"
+      :ribbons(stitch) => "the mesh falls apart into ribbons beside stitch {stitch}"
     }
   }
 }
@@ -42,7 +62,29 @@ pub fn Mesh.new(ground: Ground) -> Mesh {
   check_arrivals(ground, links)
   check_circles(ground, links)
   check_collisions(ground, links)
-  Mesh { tile: ground.tile, stitches: ground.stitches, links }
+  var junctions = List<Junction>()
+  for index, stitch in ground.stitches {
+    junctions.push(find_junction(links, index) else fail Flaw.alternating(stitch.name))
+  }
+
+  mesh = Mesh { tile: ground.tile, stitches: ground.stitches, links, junctions }
+  mesh.check_lanes()
+  mesh
+}
+
+// The next stitch down the same lane.
+pub fn Mesh.next(self, visit: Visit) -> Visit {
+  index = @junctions[visit.stitch].outputs[Int(visit.side)]
+  link = @links[index]
+  side: Side = if @junctions[link.to].inputs[0] == index { :left } else { :right }
+  Visit { stitch: link.to, side, place: visit.place.plus(link.step) }
+}
+
+pub fn Mesh.previous(self, visit: Visit) -> Visit {
+  index = @junctions[visit.stitch].inputs[Int(visit.side)]
+  link = @links[index]
+  side: Side = if @junctions[link.from].outputs[0] == index { :left } else { :right }
+  Visit { stitch: link.from, side, place: visit.place.minus(link.step) }
 }
 
 fn find_links(ground: Ground) -> List<Link> {
@@ -121,6 +163,63 @@ fn check_collisions(ground: Ground, links: [Link]) {
     for other in segments[index + 1..] {
       if other.top() > segment.bottom() { break }
       if segment.collides(other) { fail Flaw.collision(segment, other) }
+    }
+  }
+}
+
+// A link as it's seen from the stitch at one of its ends.
+data Spoke { link: Size, direction: Point, is_input: Bool }
+
+// Tells left from right. Clockwise round a stitch come the left input, the right input, the right
+// output and the left output. Returns none if inputs and outputs alternate.
+fn find_junction(links: [Link], stitch: Size) -> Junction? {
+  var spokes = List<Spoke>()
+  for index, link in links {
+    if link.from == stitch {
+      spokes.push(Spoke { link: index, direction: link.step, is_input: false })
+    }
+
+    if link.to == stitch {
+      spokes.push(Spoke { link: index, direction: link.step.opposite(), is_input: true })
+    }
+  }
+
+  spokes.sort_with((a, b) => a.direction.is_clockwise_before(b.direction))
+  for first in 0..4 {
+    around = spokes[first..] + spokes[..first]
+    if around[0].is_input and around[1].is_input {
+      return Junction {
+        inputs: [around[0].link, around[1].link],
+        outputs: [around[3].link, around[2].link],
+      }
+    }
+  }
+
+  none
+}
+
+// Each lane has to repeat itself one tile straight down, and have a neighbor on each side.
+fn Mesh.check_lanes(self) {
+  var seen = Set<(Size, Side)>()
+  for index, stitch in @stitches {
+    for side in Side.all {
+      if seen.has((index, side)) { continue }
+      var visit = Visit { stitch: index, side, place: stitch.place }, lane = List<Visit>()
+      while not seen.has((visit.stitch, visit.side)) {
+        seen.add((visit.stitch, visit.side))
+        lane.push(visit)
+        visit = @next(visit)
+      }
+
+      shift = visit.place.minus(stitch.place)
+
+      // This circle was too large for the patch.
+      if shift == Point { x: 0, y: 0 } {
+        fail Flaw.circular(lane.map(each => @stitches[each.stitch].name))
+      }
+
+      if shift != Point { x: 0, y: @tile.y } { fail Flaw.drifting(stitch.name, shift) }
+      if lane.all(each => each.side == side) { fail Flaw.ribbons(stitch.name) }
     }
   }
 }
