@@ -5,11 +5,21 @@ import ./moves { Move }
 // This is far beyond any lace, and keeps the products of coordinates from overflowing.
 const max_number = 1_000_000
 
+pub type Pairs = Int where 2 <= it <= max_number
+pub type Repeats = Int where 1 <= it <= max_number
+
 // `targets` are the places of the stitches that its two pairs go to, which may be in other tiles.
 pub data Stitch { name: Text, place: Point, moves: List<Move>, targets: [Point; 2] }
 
 // What the lacemaker wrote. Whether it makes lace is for the mesh module to say.
-pub data Ground { name: Text, tile: Point, stitches: List<Stitch> }
+pub data Ground {
+  name: Text = "Lace ground",
+  tile: Point,
+  stitches: List<Stitch> = [],
+  pairs: Pairs = 12,
+  repeats: Repeats = 6,
+  edge: List<Move> = [:twist, :twist, :pin],  // What a pair does where it turns.
+}
 
 pub data Mistake { line: Int? = none, message: Text }
 
@@ -19,25 +29,23 @@ pub Mistake is Shown {
   }
 }
 
-// The lines that have been read so far.
-type Draft {
-  name: Text = "Lace ground",
-  tile: Point? = none,
-  stitches: List<Stitch> = [],
-  settings_seen: Set<Text> = Set(),
-}
+// The lines that have been read so far. The tile means nothing until its line has been seen.
+type Draft { ground: Ground, settings_seen: Set<Text> = Set() }
 
 pub fn parse(text: Str) -> Ground {
-  var draft = Draft {}
+  var draft = Draft { ground: Ground { tile: Point { x: 1, y: 1 } } }
   for index, line in text.trim_prefix("\u{feff}").lines() {
     draft.read_line(line.words().list()) catch mistake {
       fail Mistake { line: index + 1, message: mistake.message }
     }
   }
 
-  tile = draft.tile else fail Mistake { message: "there's no tile line, such as: tile 2,2" }
-  if draft.stitches.is_empty() { fail Mistake { message: "there are no stitches" } }
-  Ground { name: draft.name, tile, stitches: draft.stitches }
+  if not draft.settings_seen.has("tile") {
+    fail Mistake { message: "there's no tile line, such as: tile 2,2" }
+  }
+
+  if draft.ground.stitches.is_empty() { fail Mistake { message: "there are no stitches" } }
+  draft.ground
 }
 
 fn Draft.read_line(edit self, words: [Str]) {
@@ -51,8 +59,11 @@ fn Draft.read_line(edit self, words: [Str]) {
   if @settings_seen.has(keyword) { fail Mistake { message: "there's already a {keyword} line" } }
   @settings_seen.add(keyword)
   match words {
-    ["name", _, ..] => @name = words[1..].join(" ")
-    ["tile", size] => @tile = parse_tile(size)
+    ["name", _, ..] => @ground.name = words[1..].join(" ")
+    ["tile", size] => @ground.tile = parse_tile(size)
+    ["pairs", count] => @ground.pairs = parse_number(count, 2)
+    ["repeats", count] => @ground.repeats = parse_number(count, 1)
+    ["edge", letters] => @ground.edge = parse_edge(letters)
     else => fail expected(keyword)
   }
 }
@@ -62,6 +73,9 @@ fn expected(keyword: Str) -> Mistake {
   form = match keyword {
     "name" => "name TITLE"
     "tile" => "tile COLUMNS,ROWS"
+    "pairs" => "pairs COUNT"
+    "repeats" => "repeats COUNT"
+    "edge" => "edge TWISTS"
     "stitch" => "stitch NAME at X,Y MOVES to X,Y X,Y"
     else => return Mistake { message: "a line can't begin with {keyword}" }
   }
@@ -70,13 +84,17 @@ fn expected(keyword: Str) -> Mistake {
 }
 
 fn Draft.add_stitch(edit self, take stitch: Stitch) {
-  tile = @tile else fail Mistake { message: "the tile line has to come before the stitches" }
+  if not @settings_seen.has("tile") {
+    fail Mistake { message: "the tile line has to come before the stitches" }
+  }
+
+  tile = @ground.tile
   if stitch.place.within(tile) != stitch.place {
     last = tile.minus(Point { x: 1, y: 1 })
     fail Mistake { message: "{stitch.place} is outside the tile, which runs from 0,0 to {last}" }
   }
 
-  for other in @stitches {
+  for other in @ground.stitches {
     if other.name == stitch.name {
       fail Mistake { message: "there's already a stitch {other.name}" }
     }
@@ -93,7 +111,7 @@ fn Draft.add_stitch(edit self, take stitch: Stitch) {
     }
   }
 
-  @stitches.push(stitch)
+  @ground.stitches.push(stitch)
 }
 
 fn parse_stitch(words: [Str]) -> Stitch {
@@ -112,6 +130,16 @@ fn parse_stitch(words: [Str]) -> Stitch {
     moves: sequence,
     targets: [parse_point(first), parse_point(second)],
   }
+}
+
+fn parse_edge(letters: Str) -> List<Move> {
+  if moves.parse(letters) is some(edge)
+      and edge.has(:twist)
+      and edge.all(move => move is :twist | :pin) {
+    return edge
+  }
+
+  fail Mistake { message: "a turn has one pair, so it's made of twists, as in TT or TpT" }
 }
 
 fn parse_tile(word: Str) -> Point {

@@ -19,7 +19,17 @@ test "reads a ground, with comments, tabs and Windows line ends" {
   expect ground.stitches == [stitch]
 }
 
+test "reads the size of the strip and its edge" {
+  ground = parse("pairs 5\nrepeats 3\nedge TpT\ntile 1,1\nstitch a at 0,0 C to 0,1 1,0")
+  expect ground.pairs == 5 and ground.repeats == 3
+  expect ground.edge == [Move.twist, :pin, :twist]
+}
+
 test refusal {
+  "pairs 1"                      => `line 1: "1" should be a whole number from 2 to 1,000,000`
+  "repeats 0"                    => `line 1: "0" should be a whole number from 1 to 1,000,000`
+  "edge CT"                      => "line 1: a turn has one pair, so it's made of twists, as in TT or TpT"
+  "edge p"                       => "line 1: a turn has one pair, so it's made of twists, as in TT or TpT"
   ""                             => "there's no tile line, such as: tile 2,2"
   "tile 2,2"                     => "there are no stitches"
   "tile 2 2"                     => "line 1: expected: tile COLUMNS,ROWS"

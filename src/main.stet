@@ -3,7 +3,7 @@ import cli
 import io
 import system
 import ./ground
-import ./mesh { Mesh }
+import ./strip { Strip }
 
 // Reads a bobbin lace ground.
 data Options { ground: cli.File }
@@ -16,8 +16,8 @@ type Failure = refused(Text) | read_failed(Text) | write_failed(Text)
 fn run(options: Options) {
   text = io.read_text(options.ground.path()) catch e { fail Failure.read_failed("{e}") }
   given = ground.parse(text) catch e { fail Failure.refused("{options.ground.text()}: {e}") }
-  joined = Mesh(given) catch e { fail Failure.refused("{options.ground.text()}: {e}") }
-  summary = "{given.name}: {joined.stitches.size.with_noun("stitch", "stitches")} in a tile\n"
+  strip = Strip(given) catch e { fail Failure.refused("{options.ground.text()}: {e}") }
+  summary = "{given.name}: {strip.steps.size} pins\n"
   io.with_stdout(add => add(summary)) catch e {
     fail Failure.write_failed("the output is incomplete: {e}")
   }

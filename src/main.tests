@@ -9,8 +9,7 @@ fn with_tool(scene: fn()) {
 
 test "reads a ground" with scenarios {
   with_tool(() => {
-    expect run_command("torchon")
-      == CommandResult { stdout: "Torchon ground: 2 stitches in a tile\n" }
+    expect run_command("torchon") == CommandResult { stdout: "Torchon ground: 78 pins\n" }
     expect run_command("--help").stdout.contains("usage")
   })
 }

@@ -7,15 +7,17 @@ pub data Feed { from: Size, to: Size }
 // Each of these steps feeds the next, and the last feeds the first.
 pub data Circle { steps: List<Size> }
 
-// Whether every step comes after all of those that feed it.
-pub spec fn is_workable(order: [Size], feeds: [Feed]) -> Bool {
-  every feed in feeds {
-    every i in 0..order.size {
-      if order[i] == feed.to {
-        any j in 0..i { order[j] == feed.from }
-      }
+// Whether `step` is never worked until `feeder` has been.
+pub spec fn waits_for(order: [Size], step: Size, feeder: Size) -> Bool {
+  every i in 0..order.size {
+    if order[i] == step {
+      any j in 0..i { order[j] == feeder }
     }
   }
+}
+
+pub spec fn is_workable(order: [Size], feeds: [Feed]) -> Bool {
+  every feed in feeds { waits_for(order, feed.to, feed.from) }
 }
 
 // Whether each of these steps waits for one of the others, or for itself.

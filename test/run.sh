@@ -4,5 +4,5 @@ set -e
 
 for ground in "$(dirname "$0")"/../grounds/*.lace; do
   "$PROGRAM" "$ground" > sheet
-  grep -q 'stitches' sheet
+  grep -q 'pins' sheet
 done

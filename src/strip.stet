@@ -1,0 +1,127 @@
+// Cuts a strip out of the endless mesh, turns the pairs at its edges, and orders the work.
+import ./grid { Point }
+import ./ground { Ground, Stitch }
+import ./mesh { Mesh, Visit }
+import ./moves { Move }
+import ./order { Feed }
+
+// A stitch is given by its position in the tile's list. At a turn, an outermost pair goes round the
+// pin alone, where the mesh would have had it meet a pair that isn't in the strip.
+pub type Work = stitch(Size) | turn
+
+// What's done at one pin. `pair` is the position of its left pair, or of its only one.
+pub data Step { place: Point, pair: Size, work: Work }
+
+// The steps that one position on the pillow takes part in, from top to bottom. `before` and `after`
+// are where the mesh would have taken it next, beyond the strip's ends.
+pub data Lane { before: Point, steps: List<Size>, after: Point }
+
+pub type Strip {
+  pub readonly steps: List<Step>,
+  pub readonly lanes: List<Lane>,
+  pub readonly order: List<Size>,  // Positions in `steps`, in the order that they're worked.
+  pub readonly stitches: List<Stitch>,
+  pub readonly edge: List<Move>,
+}
+  // Every pin is worked. The order is no longer than that needs, so none is worked twice.
+  claim @order.size == @steps.size, every step in 0..@steps.size { @order.has(step) }
+  // No step is worked before the one that each of its pairs comes from.
+  claim every lane in @lanes {
+    every i in 1..lane.steps.size { order.waits_for(@order, lane.steps[i], lane.steps[i - 1]) }
+  }
+
+pub fn Strip.new(ground: Ground) -> Strip {
+  claim if succeeds { result.lanes.size == ground.pairs }
+
+  mesh = Mesh(ground)
+  var steps = List<Step>(), lanes = List<Lane>()
+  var anchor = Visit { stitch: 0, side: :left, place: mesh.stitches[0].place }
+  var shared = Deque<Size>()  // The stitches of the last lane that still need their right pair.
+  for pair in 0..ground.pairs {
+    visits = walk(mesh, top_of_lane(mesh, anchor, pair), ground.repeats)
+    lanes.push(Lane {
+      before: mesh.previous(visits[0]).place,
+      steps: add_steps(edit steps, edit shared, visits, pair, ground.pairs),
+      after: mesh.next(visits[visits.size - 1]).place,
+    })
+
+    meeting = visits.first_where(visit => visit.side == :left) else panic("a lane has no neighbor")
+    anchor = Visit { ..meeting, side: :right }
+  }
+
+  worked = order.find(steps.size, feeds_along(lanes)) catch _ {
+    panic("lanes that run down the pillow side by side can't wait for each other in a circle")
+  }
+
+  Strip { steps, lanes, order: worked, stitches: mesh.stitches, edge: ground.edge }
+}
+
+// Goes up a lane as far as row 0, but never to a stitch that the lane on its left began below.
+// `anchor` is the first stitch that those two share in the strip.
+fn top_of_lane(mesh: Mesh, anchor: Visit, pair: Size) -> Visit {
+  var top = anchor
+  loop {
+    above = mesh.previous(top)
+    if above.place.y < 0 or (pair > 0 and above.side == :right) { return top }
+    top = above
+  }
+}
+
+fn walk(mesh: Mesh, top: Visit, repeats: Int) -> List<Visit> {
+  end = Visit { ..top, place: top.place.plus(Point { x: 0, y: repeats * mesh.tile.y }) }
+  var visits: List<Visit> = [top]
+  var visit = mesh.next(top)
+  while visit != end {
+    visits.push(visit)
+    visit = mesh.next(visit)
+  }
+
+  visits
+}
+
+// Returns the step of each visit. A stitch is added by its left pair, and `shared` hands it on to
+// its right pair. Neighboring lanes meet their stitches in the same order, which is checked here.
+fn add_steps(
+  edit steps: List<Step>,
+  edit shared: Deque<Size>,
+  visits: [Visit],
+  pair: Size,
+  pairs: Size,
+) -> List<Size> {
+  var from_left = replace(edit shared, Deque()), route = List<Size>()
+  for visit in visits {
+    is_outward = if visit.side == :right { pair == 0 } else { pair == pairs - 1 }
+    if is_outward {
+      route.push(steps.size)
+      steps.push(Step { place: visit.place, pair, work: :turn })
+    } else if visit.side == :left {
+      route.push(steps.size)
+      shared.push_back(steps.size)
+      steps.push(Step { place: visit.place, pair, work: :stitch(visit.stitch) })
+    } else {
+      step = from_left.pop_front() else panic("a stitch has no left pair")
+      if steps[step].place != visit.place { panic("two lanes disagree about a stitch") }
+      route.push(step)
+    }
+  }
+
+  if not from_left.is_empty() { panic("a stitch has no right pair") }
+  route
+}
+
+fn feeds_along(lanes: [Lane]) -> List<Feed> {
+  claim every lane in lanes {
+    every i in 1..lane.steps.size {
+      result.has(Feed { from: lane.steps[i - 1], to: lane.steps[i] })
+    }
+  }
+
+  var feeds = List<Feed>()
+  for lane in lanes {
+    for i in 1..lane.steps.size {
+      feeds.push(Feed { from: lane.steps[i - 1], to: lane.steps[i] })
+    }
+  }
+
+  feeds
+}

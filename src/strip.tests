@@ -1,0 +1,154 @@
+import random
+import ./samples
+
+fn at(x: Int, y: Int) -> Point { Point { x, y } }
+
+test "a narrow strip of torchon turns at both edges, and is worked in diagonal rows" {
+  ground = samples.sketch("2,2", ["a 0,0 -1,1 1,1", "b 1,1 0,2 2,2"])
+  strip = Strip(Ground { ..ground, pairs: 4, repeats: 2 })
+  expect strip.order.map(step => strip.steps[step]) == [
+    Step { place: at(0, 0), pair: 0, work: :stitch(0) },
+    Step { place: at(-1, 1), pair: 0, work: :turn },
+    Step { place: at(2, 0), pair: 2, work: :stitch(0) },
+    Step { place: at(1, 1), pair: 1, work: :stitch(1) },
+    Step { place: at(0, 2), pair: 0, work: :stitch(0) },
+    Step { place: at(-1, 3), pair: 0, work: :turn },
+    Step { place: at(3, 1), pair: 3, work: :turn },
+    Step { place: at(2, 2), pair: 2, work: :stitch(0) },
+    Step { place: at(1, 3), pair: 1, work: :stitch(1) },
+    Step { place: at(3, 3), pair: 3, work: :turn },
+  ]
+}
+
+// The stitch that the ground's file puts at this place, in whichever tile.
+fn stitch_at(ground: Ground, place: Point) -> Stitch {
+  ground.stitches.first_where(stitch => {
+    (place.x - stitch.place.x) % ground.tile.x == 0
+      and (place.y - stitch.place.y) % ground.tile.y == 0
+  }) else panic("there's no stitch at {place}")
+}
+
+// Works a strip as a lacemaker would, with a pair hanging from each position's last pin, and holds
+// each step against the ground's file.
+fn expect_follows(ground: Ground, strip: Strip) {
+  var hanging = strip.lanes.map(lane => lane.before)
+  var pinned = Set<Point>(), used = Set<(Point, Point)>()
+  for index in strip.order {
+    step = strip.steps[index]
+    expect not pinned.has(step.place)
+    pinned.add(step.place)
+    match step.work {
+      :stitch(stitch) => expect strip.stitches[stitch] == stitch_at(ground, step.place)
+      :turn => expect step.pair == 0 or step.pair == ground.pairs - 1
+    }
+
+    for pair in step.pair..=step.pair + Int(step.work != :turn) {
+      expect is_sent(ground, hanging[pair], step.place)
+        and not used.has((hanging[pair], step.place))
+      used.add((hanging[pair], step.place))
+      hanging[pair] = step.place
+    }
+  }
+
+  // Each pair ends where it began, so many tiles down, and no pin is missing on the way.
+  length = ground.repeats * ground.tile.y
+  for pair, lane in strip.lanes {
+    expect hanging[pair] == at(lane.before.x, lane.before.y + length)
+    expect is_sent(ground, hanging[pair], lane.after)
+    expect not pinned.has(lane.before) and not pinned.has(lane.after)
+  }
+}
+
+fn is_sent(ground: Ground, from: Point, to: Point) -> Bool {
+  stitch = stitch_at(ground, from)
+  stitch.targets.any(target => target.minus(stitch.place) == to.minus(from))
+}
+
+test "each ground that comes with the program makes a strip of any size" {
+  pairs = each(2, 3, 4, 7, 12)
+  repeats = each(1, 3)
+  for sample in samples.all() {
+    ground = Ground { ..sample, pairs, repeats }
+    strip = Strip(ground)
+    expect_follows(ground, strip)
+    expect strip.steps.all(step => 0 <= step.place.y < ground.repeats * ground.tile.y)
+  }
+}
+
+test "a pair may go up the pillow for a step" {
+  sheared =
+    samples.sketch("2,4", ["a 0,0 1,-1 -1,3", "b 1,3 2,2 0,6", "c 0,2 1,1 -1,5", "d 1,1 2,0 0,4"])
+  ground = Ground { ..sheared, pairs: each(2..9), repeats: each(1, 2) }
+  expect_follows(ground, Strip(ground))
+}
+
+// The same mesh on paper that's ten times as fine, with each pin nudged and the stitches listed in
+// another order. Level steps now go up or down, and some pins move into the next tile.
+fn nudged(sample: Ground, edit rng: random.Rng) -> Ground {
+  nudges = Map.of(sample.stitches, stitch => (stitch.place, at(rng.below(3) - 1, rng.below(5) - 2)))
+  tile = at(10 * sample.tile.x, 10 * sample.tile.y)
+  var stitches = List<Stitch>()
+  for stitch in sample.stitches {
+    points = [stitch.place, stitch.targets[0], stitch.targets[1]].map(
+      point => at(10 * point.x, 10 * point.y).plus(nudges[point.within(sample.tile)])
+    )
+    place = points[0].within(tile)
+    shift = place.minus(points[0])
+    stitches.push(Stitch {
+      ..stitch,
+      place,
+      targets: [points[1].plus(shift), points[2].plus(shift)],
+    })
+  }
+
+  rng.shuffle(edit stitches)
+  Ground { ..sample, tile, stitches }
+}
+
+type Width = Int where 2 <= it <= 9
+
+test "a good mesh is still good with its pins nudged" (seed: u64, pairs: Width) {
+  var rng = random.new(seed)
+  sample = rng.choice(samples.all()) else panic("there are no samples")
+  ground = Ground { ..nudged(sample, edit rng), pairs, repeats: 1 + rng.below(2) }
+  expect_follows(ground, Strip(ground))
+}
+
+// Every way to give the stitches from `done` on two steps each, so that none takes in more than
+// two.
+fn completions(take ground: Ground, done: Int, arrivals: [Point], edit found: List<Ground>) {
+  if done == ground.stitches.size { return found.push(ground) }
+  place = ground.stitches[done].place
+  near = [at(1, 0), at(1, 1), at(0, 1), at(-1, 1), at(-1, 0), at(0, -1), at(1, -1)].map(
+    step => place.plus(step)
+  )
+  for i, first in near {
+    for second in near[i + 1..] {
+      more = arrivals + [first.within(ground.tile), second.within(ground.tile)]
+      if more.any(point => more.count(other => other == point) > 2) { continue }
+      ground.stitches[done].targets = [first, second]
+      completions(ground, done + 1, more, edit found)
+    }
+  }
+}
+
+test "every small mesh is refused or makes a sound strip" {
+  set_time_limit(120s)
+  tile = each(at(1, 1), at(2, 1), at(1, 2), at(3, 1), at(1, 3), at(2, 2))
+  blank = List.filled_by(tile.x * tile.y, i => Stitch {
+    name: "s{i}",
+    place: at(i % tile.x, i / tile.x),
+    moves: [:cross, :pin],
+    targets: [at(0, 0), at(0, 0)],
+  })
+
+  var grounds = List<Ground>(), accepted = 0
+  completions(Ground { tile, stitches: blank, pairs: 5, repeats: 2 }, 0, [], edit grounds)
+  for ground in grounds {
+    strip = Strip(ground) catch _ { continue }
+    expect_follows(ground, strip)
+    accepted += 1
+  }
+
+  expect accepted > 0
+}
