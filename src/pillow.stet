@@ -29,8 +29,28 @@ spec fn exchanged(threads: [Size], a: Int, b: Int) -> [Size] {
   if 0 <= a < b < threads.size { threads.swapped(a, b) } else { threads }
 }
 
-// Makes one move with `pair` as the left pair, and adds its crossings to `crossings`.
-pub fn Pillow.make(edit self, pair: Size, move: Move, edit crossings: List<Crossing>) {
+pub spec fn after_moves(threads: [Size], pair: Int, moves: [Move]) -> [Size] {
+  last = moves.last() else return threads
+  after_move(after_moves(threads, pair, moves[..moves.size - 1]), pair, last)
+}
+
+// Works a stitch with `pair` as its left pair, and returns its crossings in order.
+pub fn Pillow.work(edit self, pair: Size, moves: [Move]) -> List<Crossing> {
+  claim @threads == after_moves(old @threads, pair, moves)
+  claim is_permutation(@threads, old @threads)
+
+  var crossings = List<Crossing>()
+  for done, move in moves {
+    invariant @threads == after_moves(old @threads, pair, moves[..done])
+    invariant is_permutation(@threads, old @threads)
+
+    @make(pair, move, edit crossings)
+  }
+
+  crossings
+}
+
+fn Pillow.make(edit self, pair: Size, move: Move, edit crossings: List<Crossing>) {
   claim @threads == after_move(old @threads, pair, move)
   claim is_permutation(@threads, old @threads)
 

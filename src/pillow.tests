@@ -2,11 +2,8 @@ import ./moves
 
 // Where the threads of two pairs lie after these moves.
 fn worked(letters: Str) -> List<Size> {
-  var pillow = Pillow.new(2), crossings = List<Crossing>()
-  for move in (moves.parse(letters) else panic("bad moves")) {
-    pillow.make(0, move, edit crossings)
-  }
-
+  var pillow = Pillow.new(2)
+  _ = pillow.work(0, moves.parse(letters) else panic("bad moves"))
   pillow.threads
 }
 
@@ -21,9 +18,8 @@ test worked {
 }
 
 test "a move leaves the other pairs alone, and records who passed whom" {
-  var pillow = Pillow.new(4), crossings = List<Crossing>()
-  pillow.make(1, :cross, edit crossings)
-  pillow.make(1, :twist, edit crossings)
+  var pillow = Pillow.new(4)
+  crossings = pillow.work(1, [:cross, :twist])
   expect pillow.threads == [0, 1, 4, 2, 5, 3, 6, 7]
   expect crossings == [
     Crossing { swap: :middle, left: 3, right: 4 },

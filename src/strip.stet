@@ -56,6 +56,13 @@ pub fn Strip.new(ground: Ground) -> Strip {
   Strip { steps, lanes, order: worked, stitches: mesh.stitches, edge: ground.edge }
 }
 
+pub fn Strip.moves(self, step: Step) -> [Move] {
+  match step.work {
+    :stitch(stitch) => @stitches[stitch].moves
+    :turn => @edge
+  }
+}
+
 // Goes up a lane as far as row 0, but never to a stitch that the lane on its left began below.
 // `anchor` is the first stitch that those two share in the strip.
 fn top_of_lane(mesh: Mesh, anchor: Visit, pair: Size) -> Visit {
