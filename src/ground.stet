@@ -1,4 +1,5 @@
 // Reads a ground file. README.md describes the format.
+import ./colors { Color, Colors }
 import ./grid { Point }
 import ./moves { Move }
 
@@ -19,6 +20,7 @@ pub data Ground {
   pairs: Pairs = 12,
   repeats: Repeats = 6,
   edge: List<Move> = [:twist, :twist, :pin],  // What a pair does where it turns.
+  colors: Colors = colors.by_pair(),
 }
 
 pub data Mistake { line: Int? = none, message: Text }
@@ -64,6 +66,7 @@ fn Draft.read_line(edit self, words: [Str]) {
     ["pairs", count] => @ground.pairs = parse_number(count, 2)
     ["repeats", count] => @ground.repeats = parse_number(count, 1)
     ["edge", letters] => @ground.edge = parse_edge(letters)
+    ["colors", _, ..] => @ground.colors = parse_colors(words[1..])
     else => fail expected(keyword)
   }
 }
@@ -76,6 +79,7 @@ fn expected(keyword: Str) -> Mistake {
     "pairs" => "pairs COUNT"
     "repeats" => "repeats COUNT"
     "edge" => "edge TWISTS"
+    "colors" => "colors COLOR COLOR ..."
     "stitch" => "stitch NAME at X,Y MOVES to X,Y X,Y"
     else => return Mistake { message: "a line can't begin with {keyword}" }
   }
@@ -140,6 +144,20 @@ fn parse_edge(letters: Str) -> List<Move> {
   }
 
   fail Mistake { message: "a turn has one pair, so it's made of twists, as in TT or TpT" }
+}
+
+pub fn parse_colors(words: [Str]) -> Colors {
+  var found = List<Color>()
+  for word in words {
+    color = colors.parse(word) else {
+      names = colors.Named.all.map(named => named.name).join(", ")
+      fail Mistake { message: "\"{word}\" should be a code such as #c0ffee, or one of {names}" }
+    }
+
+    found.push(color)
+  }
+
+  Colors.of(found) else fail expected("colors")
 }
 
 fn parse_tile(word: Str) -> Point {

@@ -25,7 +25,14 @@ test "reads the size of the strip and its edge" {
   expect ground.edge == [Move.twist, :pin, :twist]
 }
 
+test "reads the threads' colors" {
+  ground = parse("colors red #000102\ntile 1,1\nstitch a at 0,0 C to 0,1 1,0")
+  expect ground.colors == [Color.named(:red), :rgb(0x102)]
+  expect refusal("colors red mauve").starts_with(`line 1: "mauve" should be a code such as #c0ffee`)
+}
+
 test refusal {
+  "colors"                       => "line 1: expected: colors COLOR COLOR ..."
   "pairs 1"                      => `line 1: "1" should be a whole number from 2 to 1,000,000`
   "repeats 0"                    => `line 1: "0" should be a whole number from 1 to 1,000,000`
   "edge CT"                      => "line 1: a turn has one pair, so it's made of twists, as in TT or TpT"

@@ -2,23 +2,44 @@
 import cli
 import io
 import system
-import ./ground
+import ./ground { Ground, Pairs, Repeats }
+import ./sheet
 import ./strip { Strip }
+import ./tracing
 
-// Reads a bobbin lace ground.
-data Options { ground: cli.File }
+// Repeats a bobbin lace ground into a strip, and prints the order in which to work its pins.
+data Options {
+  ground: cli.File,
+  pairs: Pairs?,      // how many pairs wide the strip is
+  repeats: Repeats?,  // how many tiles long it is
+  colors: Text?,      // the threads' colors from the left, as in red,ivory,#c0ffee
+}
 
 Options is cli.Cli { ground as "GROUND" }
 
 // Each holds the message for the user.
-type Failure = refused(Text) | read_failed(Text) | write_failed(Text)
+type Failure = refused(Text) | bad_usage(Text) | write_failed(Text)
+
+// The ground's file, with any settings that the command line overrides.
+fn read_ground(options: Options) -> Ground {
+  text = io.read_text(options.ground.path()) catch e { fail Failure.bad_usage("{e}") }
+  var given = ground.parse(text) catch e { fail Failure.refused("{options.ground.text()}: {e}") }
+  if options.pairs is some(pairs) { given.pairs = pairs }
+  if options.repeats is some(repeats) { given.repeats = repeats }
+  if options.colors is some(list) {
+    given.colors = ground.parse_colors(list.split(',').list()) catch e {
+      fail Failure.bad_usage("--colors: {e}")
+    }
+  }
+
+  given
+}
 
 fn run(options: Options) {
-  text = io.read_text(options.ground.path()) catch e { fail Failure.read_failed("{e}") }
-  given = ground.parse(text) catch e { fail Failure.refused("{options.ground.text()}: {e}") }
+  given = read_ground(options)
   strip = Strip(given) catch e { fail Failure.refused("{options.ground.text()}: {e}") }
-  summary = "{given.name}: {strip.steps.size} pins\n"
-  io.with_stdout(add => add(summary)) catch e {
+  traced = tracing.follow(strip)
+  io.with_stdout(add => add(sheet.write(given, strip, traced))) catch e {
     fail Failure.write_failed("the output is incomplete: {e}")
   }
 }
@@ -32,7 +53,7 @@ fn main() -> u8 {
   run(options) catch failure {
     return match failure {
       :refused(message) => report(1, message)
-      :read_failed(message) => report(2, message)
+      :bad_usage(message) => report(2, message)
       :write_failed(message) => report(3, message)
     }
   }

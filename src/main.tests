@@ -7,10 +7,46 @@ fn with_tool(scene: fn()) {
   scenarios.run(main, autostart: false, files: [("torchon", torchon)], scene)
 }
 
-test "reads a ground" with scenarios {
+test "prints the working order, and where each thread ends" with scenarios {
+  sheet = """
+    Torchon ground
+    3 pairs, 1 repeat, 2 stitches, 2 turns
+
+    Pin  Pairs  Moves  Stitch
+      1  1-2    CTpCT  a
+      2  1      TTp    left turn
+      3  3      TTp    right turn
+      4  2-3    CTpCT  b
+
+    Thread  Ends at  Color
+         1        5  red
+         2        6  #00ff00
+         3        2  red
+         4        1  #00ff00
+         5        4  red
+         6        3  #00ff00
+
+    """
   with_tool(() => {
-    expect run_command("torchon") == CommandResult { stdout: "Torchon ground: 78 pins\n" }
-    expect run_command("--help").stdout.contains("usage")
+    expect run_command("torchon --pairs 3 --repeats 1 --colors red,#00FF00")
+      == CommandResult { stdout: sheet }
+  })
+}
+
+test "a circular ground is refused" with scenarios {
+  with_tool(() => {
+    write_file("loop", "tile 2,1\nstitch a at 0,0 CT to 1,0 0,1\nstitch b at 1,0 CT to 0,0 1,1")
+    stderr = "lace: loop: circular dependency: b feeds a feeds b, so none can be worked first\n"
+    expect run_command("loop") == CommandResult { exit_code: 1, stderr }
+  })
+}
+
+test "a wrong option exits with 2" with scenarios {
+  option = each("--pairs 1", "--repeats 0", "--pairs 1000001", "--colors red,,blue", "--wide")
+  with_tool(() => {
+    outcome = run_command("torchon {option}")
+    expect outcome.exit_code == 2 and outcome.stdout == ""
+    expect outcome.stderr.contains(option.cut(' ').0)
   })
 }
 

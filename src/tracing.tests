@@ -1,5 +1,4 @@
 import random
-import ./ground { Ground }
 import ./moves
 import ./samples
 

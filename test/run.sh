@@ -4,5 +4,5 @@ set -e
 
 for ground in "$(dirname "$0")"/../grounds/*.lace; do
   "$PROGRAM" "$ground" > sheet
-  grep -q 'pins' sheet
+  grep -q 'stitches' sheet
 done
