@@ -12,6 +12,9 @@ pub type Repeats = Int where 1 <= it <= max_number
 // `targets` are the places of the stitches that its two pairs go to, which may be in other tiles.
 pub data Stitch { name: Text, place: Point, moves: List<Move>, targets: [Point; 2] }
 
+// The millimeters from one column to the next, and from one row to the next.
+pub data Spacing { across: F64, down: F64 }
+
 // What the lacemaker wrote. Whether it makes lace is for the mesh module to say.
 pub data Ground {
   name: Text = "Lace ground",
@@ -21,6 +24,7 @@ pub data Ground {
   repeats: Repeats = 6,
   edge: List<Move> = [:twist, :twist, :pin],  // What a pair does where it turns.
   colors: Colors = colors.by_pair(),
+  grid: Spacing = Spacing { across: 5.0, down: 5.0 },
 }
 
 pub data Mistake { line: Int? = none, message: Text }
@@ -67,6 +71,7 @@ fn Draft.read_line(edit self, words: [Str]) {
     ["repeats", count] => @ground.repeats = parse_number(count, 1)
     ["edge", letters] => @ground.edge = parse_edge(letters)
     ["colors", _, ..] => @ground.colors = parse_colors(words[1..])
+    ["grid", sizes] => @ground.grid = parse_spacing(sizes)
     else => fail expected(keyword)
   }
 }
@@ -79,6 +84,7 @@ fn expected(keyword: Str) -> Mistake {
     "pairs" => "pairs COUNT"
     "repeats" => "repeats COUNT"
     "edge" => "edge TWISTS"
+    "grid" => "grid ACROSS,DOWN"
     "colors" => "colors COLOR COLOR ..."
     "stitch" => "stitch NAME at X,Y MOVES to X,Y X,Y"
     else => return Mistake { message: "a line can't begin with {keyword}" }
@@ -158,6 +164,19 @@ pub fn parse_colors(words: [Str]) -> Colors {
   }
 
   Colors.of(found) else fail expected("colors")
+}
+
+fn parse_spacing(word: Str) -> Spacing {
+  (across, down) = word.cut(',')
+  Spacing { across: parse_millimeters(across), down: parse_millimeters(down else across) }
+}
+
+// The pictures are written to a thousandth of a millimeter, so a finer grid couldn't be drawn.
+fn parse_millimeters(word: Str) -> F64 {
+  if word.to_float() is some(length) and 0.1 <= length <= F64(max_number) { return length }
+  fail Mistake {
+    message: "\"{word}\" should be from 0.1 to {max_number.with_commas()} millimeters",
+  }
 }
 
 fn parse_tile(word: Str) -> Point {

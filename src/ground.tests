@@ -31,7 +31,15 @@ test "reads the threads' colors" {
   expect refusal("colors red mauve").starts_with(`line 1: "mauve" should be a code such as #c0ffee`)
 }
 
+test "reads the grid's spacing, which may be one number for both ways" {
+  rest = "tile 1,1\nstitch a at 0,0 C to 0,1 1,0"
+  expect parse("grid 2.5,4\n{rest}").grid == Spacing { across: 2.5, down: 4.0 }
+  expect parse("grid 3\n{rest}").grid == Spacing { across: 3.0, down: 3.0 }
+}
+
 test refusal {
+  "grid 0"                       => `line 1: "0" should be from 0.1 to 1,000,000 millimeters`
+  "grid 1,nan"                   => `line 1: "nan" should be from 0.1 to 1,000,000 millimeters`
   "colors"                       => "line 1: expected: colors COLOR COLOR ..."
   "pairs 1"                      => `line 1: "1" should be a whole number from 2 to 1,000,000`
   "repeats 0"                    => `line 1: "0" should be a whole number from 1 to 1,000,000`

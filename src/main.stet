@@ -3,19 +3,22 @@ import cli
 import io
 import system
 import ./ground { Ground, Pairs, Repeats }
+import ./pattern
 import ./sheet
 import ./strip { Strip }
 import ./tracing
 
-// Repeats a bobbin lace ground into a strip, and prints the order in which to work its pins.
+// Repeats a bobbin lace ground into a strip. Prints the order in which to work its pins, and saves
+// pins.svg in FOLDER.
 data Options {
   ground: cli.File,
+  folder: cli.File,
   pairs: Pairs?,      // how many pairs wide the strip is
   repeats: Repeats?,  // how many tiles long it is
   colors: Text?,      // the threads' colors from the left, as in red,ivory,#c0ffee
 }
 
-Options is cli.Cli { ground as "GROUND" }
+Options is cli.Cli { ground as "GROUND", folder as "FOLDER" }
 
 // Each holds the message for the user.
 type Failure = refused(Text) | bad_usage(Text) | write_failed(Text)
@@ -35,10 +38,26 @@ fn read_ground(options: Options) -> Ground {
   given
 }
 
+fn save_pictures(options: Options, pictures: [(Str, Text)]) {
+  folder = options.folder.path()
+  io.make_folders(folder)
+  for (name, _) in pictures {
+    if io.is_same_file(options.ground.path(), "{folder}/{name}") {
+      fail Failure.bad_usage("saving {name} would overwrite the ground")
+    }
+  }
+
+  for (name, svg) in pictures { io.save("{folder}/{name}", svg) }
+}
+
 fn run(options: Options) {
   given = read_ground(options)
   strip = Strip(given) catch e { fail Failure.refused("{options.ground.text()}: {e}") }
   traced = tracing.follow(strip)
+  save_pictures(options, [("pins.svg", pattern.draw(given, strip))]) catch io.Error(e) {
+    fail Failure.write_failed("{e}")
+  }
+
   io.with_stdout(add => add(sheet.write(given, strip, traced))) catch e {
     fail Failure.write_failed("the output is incomplete: {e}")
   }

@@ -1,5 +1,5 @@
 // These tests run the real main on a simulated machine.
-import server/scenarios { CommandResult, run_command, start_command, write_file }
+import server/scenarios { CommandResult, read_file, run_command, start_command, write_file }
 
 const torchon: Str = embed "../grounds/torchon.lace"
 
@@ -28,8 +28,31 @@ test "prints the working order, and where each thread ends" with scenarios {
 
     """
   with_tool(() => {
-    expect run_command("torchon --pairs 3 --repeats 1 --colors red,#00FF00")
+    expect run_command("torchon out --pairs 3 --repeats 1 --colors red,#00FF00")
       == CommandResult { stdout: sheet }
+  })
+}
+
+test "saves the pictures in a folder, which it makes" with scenarios {
+  with_tool(() => {
+    expect run_command("torchon new/folder").exit_code == 0
+    expect read_file("new/folder/pins.svg")?.contains("Torchon ground: pin pattern") == true
+  })
+}
+
+test "a folder that can't be made exits with 3" with scenarios {
+  with_tool(() => {
+    outcome = run_command("torchon torchon")
+    expect outcome.exit_code == 3 and outcome.stdout == ""
+  })
+}
+
+test "a picture never overwrites the ground" with scenarios {
+  with_tool(() => {
+    write_file("pins.svg", torchon)
+    stderr = "lace: saving pins.svg would overwrite the ground\n"
+    expect run_command("pins.svg .") == CommandResult { exit_code: 2, stderr }
+    expect read_file("pins.svg") == torchon
   })
 }
 
@@ -37,14 +60,15 @@ test "a circular ground is refused" with scenarios {
   with_tool(() => {
     write_file("loop", "tile 2,1\nstitch a at 0,0 CT to 1,0 0,1\nstitch b at 1,0 CT to 0,0 1,1")
     stderr = "lace: loop: circular dependency: b feeds a feeds b, so none can be worked first\n"
-    expect run_command("loop") == CommandResult { exit_code: 1, stderr }
+    expect run_command("loop out") == CommandResult { exit_code: 1, stderr }
+    expect read_file("out/pins.svg") is none
   })
 }
 
 test "a wrong option exits with 2" with scenarios {
   option = each("--pairs 1", "--repeats 0", "--pairs 1000001", "--colors red,,blue", "--wide")
   with_tool(() => {
-    outcome = run_command("torchon {option}")
+    outcome = run_command("torchon out {option}")
     expect outcome.exit_code == 2 and outcome.stdout == ""
     expect outcome.stderr.contains(option.cut(' ').0)
   })
@@ -53,19 +77,19 @@ test "a wrong option exits with 2" with scenarios {
 test "a mistake in the file exits with 1, and a missing file with 2" with scenarios {
   with_tool(() => {
     write_file("bad", "tile 2")
-    expect run_command("bad") == CommandResult {
+    expect run_command("bad out") == CommandResult {
       exit_code: 1,
       stderr: "lace: bad: line 1: 2 should be two numbers, as in 1,2\n",
     }
 
-    expect run_command("x")
+    expect run_command("x out")
       == CommandResult { exit_code: 2, stderr: "lace: \"x\": no such file or folder\n" }
   })
 }
 
 test "a reader that goes away ends the tool with 141" with scenarios {
   with_tool(() => {
-    process = start_command("torchon")
+    process = start_command("torchon out")
     process.close_output()
     expect process.wait_for_exit(1m) == 141
   })

@@ -3,6 +3,7 @@
 set -e
 
 for ground in "$(dirname "$0")"/../grounds/*.lace; do
-  "$PROGRAM" "$ground" > sheet
+  "$PROGRAM" "$ground" out > sheet
   grep -q 'stitches' sheet
+  test -s out/pins.svg
 done

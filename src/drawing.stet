@@ -1,0 +1,79 @@
+// What the two pictures share. Lengths are in millimeters, and y grows downward.
+import markup
+import unicode
+import vectors { Vec2, vec2 }
+import ./grid { Point }
+import ./ground { Ground }
+import ./strip { Lane, Strip }
+
+pub type Spot = Vec2<F64>
+
+pub fn spot(ground: Ground, point: Point) -> Spot {
+  vec2(F64(point.x) * ground.grid.across, F64(point.y) * ground.grid.down)
+}
+
+// A lane's pins, with a point before the first where its pair is hung, and one after the last.
+pub fn lane_spots(ground: Ground, strip: Strip, lane: Lane) -> List<Spot> {
+  pins = lane.steps.map(step => spot(ground, strip.steps[step].place))
+  start = pins[0].mix(spot(ground, lane.before), 0.5)
+  end = pins[pins.size - 1].mix(spot(ground, lane.after), 0.5)
+  [start] + pins + [end]
+}
+
+// The least distance that a pair goes between two pins, which sets the scale of the details.
+pub fn shortest_step(ground: Ground) -> F64 {
+  var shortest = F64.infinity()
+  for stitch in ground.stitches {
+    for target in stitch.targets {
+      shortest = min(shortest, spot(ground, target.minus(stitch.place)).length())
+    }
+  }
+
+  shortest
+}
+
+pub data Area { low: Spot, high: Spot }
+
+pub fn Area.around(ground: Ground, strip: Strip) -> Area {
+  first = spot(ground, strip.steps[0].place)
+  var area = Area { low: first, high: first }
+  for lane in strip.lanes {
+    for point in lane_spots(ground, strip, lane) {
+      area = Area { low: area.low.min(point), high: area.high.max(point) }
+    }
+  }
+
+  area
+}
+
+pub fn Area.grown(self, margin: F64) -> Area {
+  Area { low: @low - vec2(margin, margin), high: @high + vec2(margin, margin) }
+}
+
+pub fn number(length: F64) -> Text { length.to_fixed(3).without_trailing_zeros() }
+
+pub fn coordinates(point: Spot) -> Text { "{number(point.x)},{number(point.y)}" }
+
+pub fn label(at: Spot, words: Str) -> Html {
+  "<text x='{number(at.x)}' y='{number(at.y)}' dy='0.35em'>{words}</text>\n"
+}
+
+// About how wide a line of text is, erring on the wide side.
+pub fn text_width(words: Str, font_size: F64) -> F64 {
+  0.62 * font_size * F64(unicode.display_width(words))
+}
+
+// A whole SVG file, which prints `zoom` times as large as life.
+pub fn document(title: Str, page: Area, zoom: F64, background: Str, body: Html) -> Text {
+  (x, y) = (number(page.low.x), number(page.low.y))
+  size = page.high - page.low
+  (width, height) = (number(size.x), number(size.y))
+  svg: Html = """
+    <svg xmlns='http://www.w3.org/2000/svg' width='{number(zoom * size.x)}mm' height='{number(zoom * size.y)}mm' viewBox='{x} {y} {width} {height}' font-family='sans-serif'>
+    <title>{title}</title>
+    <rect x='{x}' y='{y}' width='{width}' height='{height}' fill='{background}'/>
+    {body}</svg>
+
+    """
+  svg.xml()
+}
