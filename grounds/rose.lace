@@ -1,6 +1,10 @@
 # Diamonds of four pins, set like a chessboard, with a stitch at each corner to join them.
 name Rose ground
 tile 4,4
+pairs 14
+repeats 4
+grid 6
+colors ivory ivory pink pink ivory ivory red red
 
 stitch corner1 at 0,0 CTCT  to 0,1 1,0
 stitch corner2 at 2,0 CTCT  to 1,0 2,1

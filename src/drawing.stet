@@ -16,7 +16,7 @@ pub fn spot(ground: Ground, point: Point) -> Spot {
 pub fn lane_spots(ground: Ground, strip: Strip, lane: Lane) -> List<Spot> {
   pins = lane.steps.map(step => spot(ground, strip.steps[step].place))
   start = pins[0].mix(spot(ground, lane.before), 0.5)
-  end = pins[pins.size - 1].mix(spot(ground, lane.after), 0.5)
+  end = pins[pins.size - 1].mix(spot(ground, lane.after), 0.7)  // The last twists need room.
   [start] + pins + [end]
 }
 

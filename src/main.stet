@@ -4,12 +4,13 @@ import io
 import system
 import ./ground { Ground, Pairs, Repeats }
 import ./pattern
+import ./preview
 import ./sheet
 import ./strip { Strip }
 import ./tracing
 
 // Repeats a bobbin lace ground into a strip. Prints the order in which to work its pins, and saves
-// pins.svg in FOLDER.
+// pins.svg and preview.svg in FOLDER.
 data Options {
   ground: cli.File,
   folder: cli.File,
@@ -54,7 +55,9 @@ fn run(options: Options) {
   given = read_ground(options)
   strip = Strip(given) catch e { fail Failure.refused("{options.ground.text()}: {e}") }
   traced = tracing.follow(strip)
-  save_pictures(options, [("pins.svg", pattern.draw(given, strip))]) catch io.Error(e) {
+  pins = pattern.draw(given, strip)
+  threads = preview.draw(given, strip, traced)
+  save_pictures(options, [("pins.svg", pins), ("preview.svg", threads)]) catch io.Error(e) {
     fail Failure.write_failed("{e}")
   }
 

@@ -37,6 +37,7 @@ test "saves the pictures in a folder, which it makes" with scenarios {
   with_tool(() => {
     expect run_command("torchon new/folder").exit_code == 0
     expect read_file("new/folder/pins.svg")?.contains("Torchon ground: pin pattern") == true
+    expect read_file("new/folder/preview.svg")?.contains("Torchon ground: threads") == true
   })
 }
 
