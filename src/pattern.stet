@@ -15,7 +15,8 @@ const inks: List<Text> = ["#1d2430", "#c62828", "#1565c0", "#2e7d32", "#8e24aa",
 
 pub fn draw(ground: Ground, strip: Strip) -> Text {
   area = Area.around(ground, strip)
-  font_size = min(2.0, 0.3 * drawing.shortest_step(ground))
+  most_digits = "{strip.steps.size}".size
+  font_size = min(2.0, 0.9 * drawing.shortest_step(ground) / F64(max(most_digits, 3)))
   lanes = strip.lanes.map(lane => drawing.lane_spots(ground, strip, lane))
   key = Key(strip)
 
@@ -52,6 +53,11 @@ type Key { captions: Map<Text, Dot> }
 
 data Dot { ink: Text, is_hollow: Bool }
 
+// After the chosen inks, each hue is about a golden angle on from the last.
+fn ink(kind: Size) -> Text {
+  if kind < inks.size { inks[kind] } else { "hsl({kind * 137 % 360},65%,50%)" }
+}
+
 fn caption(strip: Strip, step: Step) -> Text {
   letters = moves.spell(strip.moves(step))
   if step.work == :turn { "{letters} (turn)" } else { letters }
@@ -62,12 +68,12 @@ fn Key.new(strip: Strip) -> Key {
   for step in strip.steps.filter(step => step.work != :turn) {
     words = caption(strip, step)
     if not captions.has(words) {
-      captions[words] = Dot { ink: inks[captions.size % inks.size], is_hollow: false }
+      captions[words] = Dot { ink: ink(captions.size), is_hollow: false }
     }
   }
 
   if strip.steps.first_where(step => step.work == :turn) is some(turn) {
-    captions[caption(strip, turn)] = Dot { ink: inks[0], is_hollow: true }
+    captions[caption(strip, turn)] = Dot { ink: ink(0), is_hollow: true }
   }
 
   Key { captions }

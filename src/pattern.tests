@@ -38,3 +38,21 @@ test "a ground's name can't add markup" {
   svg = draw(ground, Strip(ground))
   expect svg.contains("&lt;script&gt;&amp;") and not svg.contains("<script")
 }
+
+test "stitches that are worked differently have different inks" {
+  var ground =
+    copy samples.all().first_where(sample => sample.stitches.size == 12) else panic("no rose")
+  for twists, edit stitch in ground.stitches {
+    stitch.moves = [moves.Move.cross, :pin] + List.filled(twists, moves.Move.twist)
+  }
+
+  dots = Key(Strip(ground)).captions.values().filter(dot => not dot.is_hollow)
+  expect Set.of(dots.map(dot => dot.ink)).size == 12
+}
+
+test "longer numbers are written smaller" {
+  ground = samples.sketch("1,2", ["a 0,0 0,1 1,0", "b 0,1 -1,1 0,2"])
+  long = Ground { ..ground, repeats: 40 }
+  expect draw(ground, Strip(ground)).contains("font-size='1.5' text-anchor")
+  expect draw(long, Strip(long)).contains("font-size='1.125' text-anchor")
+}
