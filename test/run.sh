@@ -1,9 +1,30 @@
 #!/bin/sh
-# Runs the built program, $PROGRAM, on each ground that comes with it.
+# Runs the built program, $PROGRAM, on each ground that comes with it, and on a large strip.
 set -e
 
-for ground in "$(dirname "$0")"/../grounds/*.lace; do
+grounds="$(dirname "$0")/../grounds"
+
+# Checks that the pictures in out/ are well-formed, and that they and the sheet agree on the counts.
+check_outputs() {
+  python3 - <<'END'
+import xml.etree.ElementTree as tree
+
+svg = "{http://www.w3.org/2000/svg}"
+_, pins, threads = [part.splitlines()[1:] for part in open("sheet").read().split("\n\n")]
+assert [int(row.split()[0]) for row in pins] == list(range(1, len(pins) + 1))
+assert sorted(int(row.split()[1]) for row in threads) == list(range(1, len(threads) + 1))
+
+numbered = tree.parse("out/pins.svg").find(f".//{svg}g[@fill='#4a5563']")
+assert len(numbered.findall(f"{svg}circle")) == len(pins)
+assert len(tree.parse("out/preview.svg").findall(f".//{svg}g/{svg}title")) == len(threads)
+END
+}
+
+for ground in "$grounds"/*.lace; do
   "$PROGRAM" "$ground" out > sheet
-  grep -q 'stitches' sheet
-  test -s out/pins.svg
+  check_outputs
 done
+
+"$PROGRAM" "$grounds/torchon.lace" out --pairs 100 --repeats 400 > sheet
+grep -qx '100 pairs, 400 repeats, 39,600 stitches, 800 turns' sheet
+check_outputs
