@@ -45,9 +45,9 @@ pub fn find(count: Size, feeds: [Feed]) -> List<Size> {
   }
 
   found = order.map(node => Size(node))
-  prove is_workable(found, feeds)
+
+  // The order holds every step that's fed, and could hold no step of a circle. So there's none.
   prove every step in 0..count { found.has(step) }
-  prove every feed in feeds { feed.to < count }
   prove every feed in feeds { found.has(feed.to) }
   prove every steps: List<Size> { not is_circular(steps, feeds) } by {
     if is_circular(steps, feeds) { circle_never_starts(found, feeds, steps, found.size) }

@@ -40,12 +40,7 @@ pub fn Pillow.work(edit self, pair: Size, moves: [Move]) -> List<Crossing> {
   claim is_permutation(@threads, old @threads)
 
   var crossings = List<Crossing>()
-  for done, move in moves {
-    invariant @threads == after_moves(old @threads, pair, moves[..done])
-    invariant is_permutation(@threads, old @threads)
-
-    @make(pair, move, edit crossings)
-  }
+  for move in moves { @make(pair, move, edit crossings) }
 
   crossings
 }

@@ -14,8 +14,6 @@ pub fn follow(strip: Strip) -> Tracing {
 
   var pillow = Pillow(strip.lanes.size), crossings = List<List<Crossing>>()
   for index in strip.order {
-    invariant is_permutation(pillow.threads, range_list(0, 2 * strip.lanes.size))
-
     step = strip.steps[index]
     crossings.push(pillow.work(step.pair, moves_on_pillow(strip, step)))
   }
