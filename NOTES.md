@@ -14,3 +14,17 @@
 5. A cross swaps the middle two threads, a twist swaps the two of a pair, and nothing else moves.
 6. The strip is my mesh, repeated: each pair goes where I sent it, and only turns at the edges.
 7. The pictures show the same lace as the working order.
+
+## Other rules
+- The work goes in diagonal rows: each pin of the leftmost pair in turn, after all that it waits for.
+- Pins, pairs and threads are numbered from 1, and pairs and threads from the left. A pair's number
+  is its position on the pillow, and a thread's is the position where it started.
+- The strip begins at row 0. If pairs go upward, its ends may slant, so that no stitch lacks a feeder.
+- A stitch needn't have a cross. A turn needs at least one twist.
+- Two pairs can't run side by side between the same two stitches. Write a plait as one long stitch.
+- Inputs and outputs can't alternate round a stitch. Such a mesh also has a circle, which is what's
+  reported unless it spans more than three tiles.
+- Whole numbers go up to 1,000,000, and the grid is at least 0.1 mm. There's no other limit on a
+  strip's size. It takes about 0.1 ms and 8 KB of memory for each pin.
+- Nothing is saved for a ground that's refused, and a picture never overwrites the ground's file.
+- Each picture replaces the old one whole, but the two aren't replaced together.
