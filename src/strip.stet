@@ -16,6 +16,23 @@ pub data Step { place: Point, pair: Size, work: Work }
 // are where the mesh would have taken it next, beyond the strip's ends.
 pub data Lane { before: Point, steps: List<Size>, after: Point }
 
+// Whether there's such a step, and it's worked with the pair at this position.
+pub spec fn takes_pair(steps: [Step], index: Int, pair: Int) -> Bool {
+  0 <= index < steps.size
+    and (pair == steps[index].pair
+      or (steps[index].work != :turn and pair == steps[index].pair + 1))
+}
+
+// Whether a route passes once through each step that takes this pair, and through nothing else.
+pub spec fn is_route_of(route: [Size], steps: [Step], pair: Int) -> Bool {
+  every index: Size { route.count_of(index) == Int(takes_pair(steps, index, pair)) }
+}
+
+// A stitch has to have both of its pairs, and only an outermost pair may turn.
+pub spec fn fits(step: Step, pairs: Int) -> Bool {
+  if step.work == :turn { step.pair == 0 or step.pair == pairs - 1 } else { step.pair + 1 < pairs }
+}
+
 pub type Strip {
   pub readonly steps: List<Step>,
   pub readonly lanes: List<Lane>,
@@ -23,6 +40,13 @@ pub type Strip {
   pub readonly stitches: List<Stitch>,
   pub readonly edge: List<Move>,
 }
+  // A stitch lies once on each of two neighboring lanes, a turn on one outer lane, and neither on
+  // any other. So a stitch takes in two pairs and sends out two, and they're the ones that it
+  // names.
+  claim every step in @steps { fits(step, @lanes.size) }
+  claim every pair, lane in @lanes { is_route_of(lane.steps, @steps, pair) }
+  // No pair hangs idle.
+  claim @lanes.size >= 2, every lane in @lanes { lane.steps.size > 0 }
   // Every pin is worked. The order is no longer than that needs, so none is worked twice.
   claim @order.size == @steps.size, every step in 0..@steps.size { @order.has(step) }
   // No step is worked before the one that each of its pairs comes from.
@@ -38,6 +62,12 @@ pub fn Strip.new(ground: Ground) -> Strip {
   var anchor = Visit { stitch: 0, side: :left, place: mesh.stitches[0].place }
   var shared = Deque<Size>()  // The stitches of the last lane that still need their right pair.
   for pair in 0..ground.pairs {
+    invariant lanes.size == pair
+    invariant every step in steps { step.pair < pair and fits(step, ground.pairs) }
+    invariant every earlier, lane in lanes { is_route_of(lane.steps, steps, earlier) }
+    invariant every lane in lanes { lane.steps.size > 0 }
+    invariant is_route_of(shared.items(), steps, pair)
+
     visits = walk(mesh, top_of_lane(mesh, anchor, pair), ground.repeats)
     lanes.push(Lane {
       before: mesh.previous(visits[0]).place,
@@ -75,6 +105,8 @@ fn top_of_lane(mesh: Mesh, anchor: Visit, pair: Size) -> Visit {
 }
 
 fn walk(mesh: Mesh, top: Visit, repeats: Int) -> List<Visit> {
+  claim result.size > 0
+
   end = Visit { ..top, place: top.place.plus(Point { x: 0, y: repeats * mesh.tile.y }) }
   var visits: List<Visit> = [top]
   var visit = mesh.next(top)
@@ -95,8 +127,28 @@ fn add_steps(
   pair: Size,
   pairs: Size,
 ) -> List<Size> {
+  proved require pair < pairs and is_route_of(shared.items(), steps, pair)
+  proved require every step in steps { step.pair < pair and fits(step, pairs) }
+  claim (old steps).is_prefix_of(steps)
+  claim every i in (old steps).size..steps.size { steps[i].pair == pair and fits(steps[i], pairs) }
+  claim result.size == visits.size and is_route_of(result, steps, pair)
+  claim is_route_of(shared.items(), steps, pair + 1)
+
   var from_left = replace(edit shared, Deque()), route = List<Size>()
-  for visit in visits {
+  for done, visit in visits {
+    invariant (old steps).is_prefix_of(steps)
+    invariant every i in (old steps).size..steps.size {
+      steps[i].pair == pair and fits(steps[i], pairs)
+    }
+
+    invariant route.size == done
+    invariant every index: Size {
+      route.count_of(index) + from_left.items().count_of(index)
+        == Int(takes_pair(steps, index, pair))
+    }
+
+    invariant is_route_of(shared.items(), steps, pair + 1)
+
     is_outward = if visit.side == :right { pair == 0 } else { pair == pairs - 1 }
     if is_outward {
       route.push(steps.size)
