@@ -8,6 +8,7 @@ const max_number = 1_000_000
 
 pub type Pairs = Int where 2 <= it <= max_number
 pub type Repeats = Int where 1 <= it <= max_number
+pub type Tile = Point where it.x >= 1 and it.y >= 1
 
 // `targets` are the places of the stitches that its two pairs go to, which may be in other tiles.
 pub data Stitch { name: Text, place: Point, moves: List<Move>, targets: [Point; 2] }
@@ -18,13 +19,31 @@ pub data Spacing { across: F64, down: F64 }
 // What the lacemaker wrote. Whether it makes lace is for the mesh module to say.
 pub data Ground {
   name: Text = "Lace ground",
-  tile: Point,
+  tile: Tile,
   stitches: List<Stitch> = [],
   pairs: Pairs = 12,
   repeats: Repeats = 6,
   edge: List<Move> = [:twist, :twist, :pin],  // What a pair does where it turns.
   colors: Colors = colors.by_pair(),
   grid: Spacing = Spacing { across: 5.0, down: 5.0 },
+}
+
+// Which stitch the file puts at a place, when its tile is repeated without end.
+pub spec fn index_at(tile: Tile, stitches: [Stitch], place: Point) -> Int? {
+  stitches.find_where(
+    stitch => stitch.place.x == place.x.floor_mod(tile.x)
+      and stitch.place.y == place.y.floor_mod(tile.y)
+  )
+}
+
+// Whether the file sends a pair from the one place to the other.
+pub spec fn sends(tile: Tile, stitches: [Stitch], from: Point, to: Point) -> Bool {
+  index_at(tile, stitches, from) is some(index)
+    and stitches[index].has_step(to.x - from.x, to.y - from.y)
+}
+
+pub spec fn Stitch.has_step(self, right: Int, down: Int) -> Bool {
+  any target in @targets { target.x == @place.x + right and target.y == @place.y + down }
 }
 
 pub data Mistake { line: Int? = none, message: Text }
@@ -179,7 +198,7 @@ fn parse_millimeters(word: Str) -> F64 {
   }
 }
 
-fn parse_tile(word: Str) -> Point {
+fn parse_tile(word: Str) -> Tile {
   size = parse_point(word)
   if size.x < 1 or size.y < 1 { fail Mistake { message: "a tile needs a column and a row" } }
   size

@@ -4,7 +4,7 @@
 // pair, and leaves on that same side, whatever the threads do. Lanes touch at stitches and never
 // cross. If each of them runs down the pillow, any run of neighboring lanes makes a strip.
 import ./grid { Point, Segment }
-import ./ground { Ground, Stitch }
+import ./ground { Ground, Stitch, Tile, sends, index_at }
 import ./order { Feed }
 
 // A pair's way from one stitch of the tile to another, and how far that is.
@@ -19,7 +19,7 @@ pub data Visit { stitch: Size, side: Side, place: Point }
 data Junction { inputs: [Size; 2], outputs: [Size; 2] }
 
 pub type Mesh {
-  pub readonly tile: Point,
+  pub readonly tile: Tile,
   pub readonly stitches: List<Stitch>,
   pub readonly links: List<Link>,
   junctions: List<Junction>,
@@ -27,6 +27,31 @@ pub type Mesh {
   // Every stitch takes exactly two pairs in and sends two out.
   claim every stitch in 0..@stitches.size { @links.count(link => link.to == stitch) == 2 }
   claim every stitch in 0..@stitches.size { @links.count(link => link.from == stitch) == 2 }
+  claim every index, stitch in @stitches { index_at(@tile, @stitches, stitch.place) == index }
+  // The links are the file's, and each junction names links of its own stitch.
+  claim every link in @links { is_drawn(@tile, @stitches, link) }
+  claim @junctions.size == @stitches.size
+  claim every stitch, junction in @junctions { junction.joins(@links, stitch) }
+
+// Whether the file has this link, and a copy of the stitch `to` at its end.
+pub spec fn is_drawn(tile: Tile, stitches: [Stitch], link: Link) -> Bool {
+  link.from < stitches.size
+    and link.to < stitches.size
+    and stitches[link.from].has_step(link.step.x, link.step.y)
+    and stitches[link.to].place.x == (stitches[link.from].place.x + link.step.x).floor_mod(tile.x)
+    and stitches[link.to].place.y == (stitches[link.from].place.y + link.step.y).floor_mod(tile.y)
+    and index_at(tile, stitches, stitches[link.to].place) == link.to
+}
+
+spec fn Junction.joins(self, links: [Link], stitch: Int) -> Bool {
+  (every input in @inputs { input < links.size and links[input].to == stitch })
+    and every output in @outputs { output < links.size and links[output].from == stitch }
+}
+
+// Whether the visit's stitch is the one that the file puts at its place.
+pub spec fn Mesh.has(self, visit: Visit) -> Bool {
+  index_at(@tile, @stitches, visit.place) == visit.stitch
+}
 
 // Why a ground can't be made. Stitches are given by name.
 pub type Flaw =
@@ -56,7 +81,9 @@ pub Flaw is Shown {
 }
 
 pub fn Mesh.new(ground: Ground) -> Mesh {
-  claim if succeeds { result.stitches == ground.stitches }
+  claim if succeeds {
+    result.stitches == ground.stitches and result.tile == ground.tile
+  }
 
   links = find_links(ground)
   check_arrivals(ground, links)
@@ -64,6 +91,8 @@ pub fn Mesh.new(ground: Ground) -> Mesh {
   check_collisions(ground, links)
   var junctions = List<Junction>()
   for index, stitch in ground.stitches {
+    prove links.count(link => link.to == index) == 2
+    prove links.count(link => link.from == index) == 2
     junctions.push(find_junction(links, index) else fail Flaw.alternating(stitch.name))
   }
 
@@ -74,22 +103,54 @@ pub fn Mesh.new(ground: Ground) -> Mesh {
 
 // The next stitch down the same lane.
 pub fn Mesh.next(self, visit: Visit) -> Visit {
+  claim if @has(visit) {
+    @has(result) and sends(@tile, @stitches, visit.place, result.place)
+  }
+
   index = @junctions[visit.stitch].outputs[Int(visit.side)]
   link = @links[index]
+  proof wraps_alike(visit.place.x, link.step.x, @tile.x)
+  proof wraps_alike(visit.place.y, link.step.y, @tile.y)
   side: Side = if @junctions[link.to].inputs[0] == index { :left } else { :right }
   Visit { stitch: link.to, side, place: visit.place.plus(link.step) }
 }
 
 pub fn Mesh.previous(self, visit: Visit) -> Visit {
+  claim if @has(visit) {
+    @has(result) and sends(@tile, @stitches, result.place, visit.place)
+  }
+
   index = @junctions[visit.stitch].inputs[Int(visit.side)]
   link = @links[index]
+  proof wraps_back(@stitches[link.from].place.x, visit.place.x, link.step.x, @tile.x)
+  proof wraps_back(@stitches[link.from].place.y, visit.place.y, link.step.y, @tile.y)
   side: Side = if @junctions[link.from].outputs[0] == index { :left } else { :right }
   Visit { stitch: link.from, side, place: visit.place.minus(link.step) }
+}
+
+// A step leads to the same place in the tile, whichever tile it starts in.
+proof fn wraps_alike(start: Int, step: Int, size: Int) {
+  require size >= 1
+  claim (start.floor_mod(size) + step).floor_mod(size) == (start + step).floor_mod(size)
+}
+
+proof fn wraps_back(start: Int, end: Int, step: Int, size: Int) {
+  require size >= 1
+  claim if (start + step).floor_mod(size) == end.floor_mod(size) {
+    (end - step).floor_mod(size) == start.floor_mod(size)
+  }
+
+  wraps_alike(start + step, -step, size)
+  wraps_alike(end, -step, size)
 }
 
 fn find_links(ground: Ground) -> List<Link> {
   claim if succeeds {
     every stitch in 0..ground.stitches.size { result.count(link => link.from == stitch) == 2 }
+  }
+
+  claim if succeeds {
+    every link in result { is_drawn(ground.tile, ground.stitches, link) }
   }
 
   var links = List<Link>()
@@ -173,8 +234,22 @@ data Spoke { link: Size, direction: Point, is_input: Bool }
 // Tells left from right. Clockwise round a stitch come the left input, the right input, the right
 // output and the left output. Returns none if inputs and outputs alternate.
 fn find_junction(links: [Link], stitch: Size) -> Junction? {
+  proved require links.count(link => link.to == stitch) == 2
+  proved require links.count(link => link.from == stitch) == 2
+  claim if result is some(junction) { junction.joins(links, stitch) }
+
   var spokes = List<Spoke>()
   for index, link in links {
+    invariant spokes.count(spoke => spoke.is_input)
+      == links[..index].count(each => each.to == stitch)
+    invariant spokes.size
+      == links[..index].count(each => each.to == stitch)
+        + links[..index].count(each => each.from == stitch)
+    invariant every spoke in spokes {
+      spoke.link < links.size
+        and stitch == if spoke.is_input { links[spoke.link].to } else { links[spoke.link].from }
+    }
+
     if link.from == stitch {
       spokes.push(Spoke { link: index, direction: link.step, is_input: false })
     }
@@ -188,6 +263,8 @@ fn find_junction(links: [Link], stitch: Size) -> Junction? {
   for first in 0..4 {
     around = spokes[first..] + spokes[..first]
     if around[0].is_input and around[1].is_input {
+      prove around.size == 4 and around.count(spoke => spoke.is_input) == 2
+      prove not around[2].is_input and not around[3].is_input
       return Junction {
         inputs: [around[0].link, around[1].link],
         outputs: [around[3].link, around[2].link],

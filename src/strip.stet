@@ -1,6 +1,6 @@
 // Cuts a strip out of the endless mesh, turns the pairs at its edges, and orders the work.
 import ./grid { Point }
-import ./ground { Ground, Stitch }
+import ./ground { Ground, Stitch, sends, index_at }
 import ./mesh { Mesh, Visit }
 import ./moves { Move }
 import ./order { Feed }
@@ -54,8 +54,48 @@ pub type Strip {
     every i in 1..lane.steps.size { order.waits_for(@order, lane.steps[i], lane.steps[i - 1]) }
   }
 
+// Whether a lane goes from pin to pin as the file says, for as many tiles as it asks for.
+pub spec fn follows(ground: Ground, steps: [Step], lane: Lane) -> Bool {
+  if lane.steps.size == 0 or any step in lane.steps { step >= steps.size } { return false }
+  (first, last) = (steps[lane.steps[0]].place, steps[lane.steps[lane.steps.size - 1]].place)
+  sends(ground.tile, ground.stitches, lane.before, first)
+    and (every i in 1..lane.steps.size {
+      sends(
+        ground.tile,
+        ground.stitches,
+        steps[lane.steps[i - 1]].place,
+        steps[lane.steps[i]].place,
+      )
+    })
+    and sends(ground.tile, ground.stitches, last, lane.after)
+    and lane.after.x == first.x
+    and lane.after.y == first.y + ground.repeats * ground.tile.y
+}
+
+// Whether a step is a turn, or else the stitch that the file puts at its place.
+pub spec fn is_as_written(ground: Ground, step: Step) -> Bool {
+  if step.work is :stitch(stitch) {
+    index_at(ground.tile, ground.stitches, step.place) == stitch
+  } else {
+    true
+  }
+}
+
 pub fn Strip.new(ground: Ground) -> Strip {
   claim if succeeds { result.lanes.size == ground.pairs }
+
+  // The strip is the lacemaker's mesh, repeated, with its moves at each pin.
+  claim if succeeds {
+    every lane in result.lanes { follows(ground, result.steps, lane) }
+  }
+
+  claim if succeeds {
+    every step in result.steps { is_as_written(ground, step) }
+  }
+
+  claim if succeeds {
+    result.stitches == ground.stitches and result.edge == ground.edge
+  }
 
   mesh = Mesh(ground)
   var steps = List<Step>(), lanes = List<Lane>()
@@ -67,6 +107,9 @@ pub fn Strip.new(ground: Ground) -> Strip {
     invariant every earlier, lane in lanes { is_route_of(lane.steps, steps, earlier) }
     invariant every lane in lanes { lane.steps.size > 0 }
     invariant is_route_of(shared.items(), steps, pair)
+    invariant mesh.has(anchor)
+    invariant every lane in lanes { follows(ground, steps, lane) }
+    invariant every step in steps { is_as_written(ground, step) }
 
     visits = walk(mesh, top_of_lane(mesh, anchor, pair), ground.repeats)
     lanes.push(Lane {
@@ -96,6 +139,8 @@ pub fn Strip.moves(self, step: Step) -> [Move] {
 // Goes up a lane as far as row 0, but never to a stitch that the lane on its left began below.
 // `anchor` is the first stitch that those two share in the strip.
 fn top_of_lane(mesh: Mesh, anchor: Visit, pair: Size) -> Visit {
+  claim if mesh.has(anchor) { mesh.has(result) }
+
   var top = anchor
   loop {
     above = mesh.previous(top)
@@ -105,12 +150,27 @@ fn top_of_lane(mesh: Mesh, anchor: Visit, pair: Size) -> Visit {
 }
 
 fn walk(mesh: Mesh, top: Visit, repeats: Int) -> List<Visit> {
-  claim result.size > 0
+  proved require mesh.has(top)
+  claim result.size > 0 and result[0] == top
+  claim every visit in result { mesh.has(visit) }
+  claim every i in 1..result.size {
+    sends(mesh.tile, mesh.stitches, result[i - 1].place, result[i].place)
+  }
+
+  claim mesh.next(result[result.size - 1]).place.x == top.place.x
+  claim mesh.next(result[result.size - 1]).place.y == top.place.y + repeats * mesh.tile.y
 
   end = Visit { ..top, place: top.place.plus(Point { x: 0, y: repeats * mesh.tile.y }) }
   var visits: List<Visit> = [top]
   var visit = mesh.next(top)
   while visit != end {
+    invariant visits.size > 0 and visits[0] == top and visit == mesh.next(visits[visits.size - 1])
+    invariant every each in visits { mesh.has(each) }
+    invariant every i in 1..visits.size {
+      sends(mesh.tile, mesh.stitches, visits[i - 1].place, visits[i].place)
+    }
+
+    prove sends(mesh.tile, mesh.stitches, visits[visits.size - 1].place, visit.place)
     visits.push(visit)
     visit = mesh.next(visit)
   }
@@ -133,6 +193,12 @@ fn add_steps(
   claim every i in (old steps).size..steps.size { steps[i].pair == pair and fits(steps[i], pairs) }
   claim result.size == visits.size and is_route_of(result, steps, pair)
   claim is_route_of(shared.items(), steps, pair + 1)
+  claim every i, step in result { step < steps.size and steps[step].place == visits[i].place }
+  claim every step in steps[(old steps).size..] {
+    step.work == :turn or any visit in visits {
+      step.place == visit.place and step.work == :stitch(visit.stitch)
+    }
+  }
 
   var from_left = replace(edit shared, Deque()), route = List<Size>()
   for done, visit in visits {
@@ -142,6 +208,13 @@ fn add_steps(
     }
 
     invariant route.size == done
+    invariant every i, step in route { step < steps.size and steps[step].place == visits[i].place }
+    invariant every step in steps[(old steps).size..] {
+      step.work == :turn or any each in visits {
+        step.place == each.place and step.work == :stitch(each.stitch)
+      }
+    }
+
     invariant every index: Size {
       route.count_of(index) + from_left.items().count_of(index)
         == Int(takes_pair(steps, index, pair))
