@@ -10,6 +10,9 @@ pub type Pairs = Int where 2 <= it <= max_number
 pub type Repeats = Int where 1 <= it <= max_number
 pub type Tile = Point where it.x >= 1 and it.y >= 1
 
+// What a pair does where it turns. It's alone there, so it can't be crossed.
+pub type Edge = List<Move> where it.all(move => move is :twist | :pin)
+
 // `targets` are the places of the stitches that its two pairs go to, which may be in other tiles.
 pub data Stitch { name: Text, place: Point, moves: List<Move>, targets: [Point; 2] }
 
@@ -23,7 +26,7 @@ pub data Ground {
   stitches: List<Stitch> = [],
   pairs: Pairs = 12,
   repeats: Repeats = 6,
-  edge: List<Move> = [:twist, :twist, :pin],  // What a pair does where it turns.
+  edge: Edge = [:twist, :twist, :pin],
   colors: Colors = colors.by_pair(),
   grid: Spacing = Spacing { across: 5.0, down: 5.0 },
 }
@@ -161,10 +164,10 @@ fn parse_stitch(words: [Str]) -> Stitch {
   }
 }
 
-fn parse_edge(letters: Str) -> List<Move> {
-  if moves.parse(letters) is some(edge)
-      and edge.has(:twist)
-      and edge.all(move => move is :twist | :pin) {
+fn parse_edge(letters: Str) -> Edge {
+  if moves.parse(letters) is some(sequence)
+      and Edge.of(sequence) is some(edge)
+      and edge.has(:twist) {
     return edge
   }
 

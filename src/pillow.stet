@@ -25,11 +25,15 @@ pub spec fn after_move(threads: [Size], pair: Int, move: Move) -> [Size] {
   }
 }
 
-spec fn exchanged(threads: [Size], a: Int, b: Int) -> [Size] {
+pub spec fn exchanged(threads: [Size], a: Int, b: Int) -> [Size] {
   if 0 <= a < b < threads.size { threads.swapped(a, b) } else { threads }
 }
 
 pub spec fn after_moves(threads: [Size], pair: Int, moves: [Move]) -> [Size] {
+  // The other pairs' threads stay where they are.
+  claim result.size == threads.size
+  claim every at in 0..threads.size { 2 * pair <= at < 2 * pair + 4 or result[at] == threads[at] }
+
   last = moves.last() else return threads
   after_move(after_moves(threads, pair, moves[..moves.size - 1]), pair, last)
 }

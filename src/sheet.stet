@@ -36,11 +36,8 @@ fn pin_table(strip: Strip) -> Text {
 }
 
 fn thread_table(ground: Ground, tracing: Tracing) -> Text {
-  var ends = List.filled(tracing.finish.size, 0)
-  for place, thread in tracing.finish { ends[thread] = place }
-
   var rows: List<List<Text>> = [["Thread", "Ends at", "Color"]]
-  for thread, end in ends {
+  for thread, end in tracing.ends() {
     rows.push(["{thread + 1}", "{end + 1}", "{colors.of_thread(ground.colors, thread)}"])
   }
 

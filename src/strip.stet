@@ -1,6 +1,6 @@
 // Cuts a strip out of the endless mesh, turns the pairs at its edges, and orders the work.
 import ./grid { Point }
-import ./ground { Ground, Stitch, sends, index_at }
+import ./ground { Edge, Ground, Stitch, sends, index_at }
 import ./mesh { Mesh, Visit }
 import ./moves { Move }
 import ./order { Feed }
@@ -38,7 +38,7 @@ pub type Strip {
   pub readonly lanes: List<Lane>,
   pub readonly order: List<Size>,  // Positions in `steps`, in the order that they're worked.
   pub readonly stitches: List<Stitch>,
-  pub readonly edge: List<Move>,
+  pub readonly edge: Edge,
 }
   // A stitch lies once on each of two neighboring lanes, a turn on one outer lane, and neither on
   // any other. So a stitch takes in two pairs and sends out two, and they're the ones that it
