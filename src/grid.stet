@@ -15,6 +15,11 @@ pub fn Point.within(self, tile: Point) -> Point {
   Point { x: @x.floor_mod(tile.x), y: @y.floor_mod(tile.y) }
 }
 
+// How many tiles to the right of that one the point is, and how many down.
+pub fn Point.tiles_away(self, tile: Point) -> Point {
+  Point { x: @x.floor_div(tile.x), y: @y.floor_div(tile.y) }
+}
+
 // Positive if `other` points clockwise of this direction, and 0 if they're parallel.
 fn Point.cross(self, other: Point) -> Int { @x * other.y - @y * other.x }
 

@@ -49,6 +49,13 @@ pub spec fn Stitch.has_step(self, right: Int, down: Int) -> Bool {
   any target in @targets { target.x == @place.x + right and target.y == @place.y + down }
 }
 
+// Whether the stitch at each of these places waits for a pair from one of them.
+pub spec fn is_circle(ground: Ground, places: [Point]) -> Bool {
+  places.size > 0 and every to in places {
+    any from in places { sends(ground.tile, ground.stitches, from, to) }
+  }
+}
+
 pub data Mistake { line: Int? = none, message: Text }
 
 pub Mistake is Shown {

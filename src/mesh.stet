@@ -3,8 +3,9 @@
 // A *lane* is the way of one position on the pillow: it enters each stitch as the left or the right
 // pair, and leaves on that same side, whatever the threads do. Lanes touch at stitches and never
 // cross. If each of them runs down the pillow, any run of neighboring lanes makes a strip.
+import ./chart { Chart, Seat }
 import ./grid { Point, Segment }
-import ./ground { Ground, Stitch, Tile, sends, index_at }
+import ./ground { Ground, Stitch, Tile, sends, index_at, is_circle }
 import ./order { Feed }
 
 // A pair's way from one stitch of the tile to another, and how far that is.
@@ -62,6 +63,7 @@ pub type Flaw =
   | alternating(Text)
   | drifting(stitch: Text, shift: Point)
   | ribbons(Text)
+  | uncharted
 
 pub Flaw is Shown {
   fn text(self) -> Text {
@@ -76,6 +78,8 @@ pub Flaw is Shown {
         "a pair leaves stitch {stitch} between the two that enter it, which have to be neighbors"
       :drifting(stitch, shift) => "the pairs through stitch {stitch} drift by {shift}, and a strip needs them to run straight down"
       :ribbons(stitch) => "the mesh falls apart into ribbons beside stitch {stitch}"
+      :uncharted =>
+        "the pairs can't be laid side by side, so stitches may wait for each other in a circle"
     }
   }
 }
@@ -83,6 +87,11 @@ pub Flaw is Shown {
 pub fn Mesh.new(ground: Ground) -> Mesh {
   claim if succeeds {
     result.stitches == ground.stitches and result.tile == ground.tile
+  }
+
+  // A ground with a circle is refused, however large the circle is and wherever it lies.
+  claim every places: List<Point> {
+    if is_circle(ground, places) { fails }
   }
 
   links = find_links(ground)
@@ -98,6 +107,9 @@ pub fn Mesh.new(ground: Ground) -> Mesh {
 
   mesh = Mesh { tile: ground.tile, stitches: ground.stitches, links, junctions }
   mesh.check_lanes()
+
+  // The checks above should have named any circle. This is what proves that they missed none.
+  if not mesh.chart().rules_out_circles(ground) { fail Flaw.uncharted }
   mesh
 }
 
@@ -281,14 +293,8 @@ fn Mesh.check_lanes(self) {
   for index, stitch in @stitches {
     for side in Side.all {
       if seen.has((index, side)) { continue }
-      var visit = Visit { stitch: index, side, place: stitch.place }, lane = List<Visit>()
-      while not seen.has((visit.stitch, visit.side)) {
-        seen.add((visit.stitch, visit.side))
-        lane.push(visit)
-        visit = @next(visit)
-      }
-
-      shift = visit.place.minus(stitch.place)
+      lane = @one_repeat(Visit { stitch: index, side, place: stitch.place }, edit seen)
+      shift = @next(lane[lane.size - 1]).place.minus(stitch.place)
 
       // This circle was too large for the patch.
       if shift == Point { x: 0, y: 0 } {
@@ -299,4 +305,38 @@ fn Mesh.check_lanes(self) {
       if lane.all(each => each.side == side) { fail Flaw.ribbons(stitch.name) }
     }
   }
+}
+
+// Goes down a lane until it comes to a side of a stitch that has been seen, in whichever tile.
+fn Mesh.one_repeat(self, start: Visit, edit seen: Set<(Size, Side)>) -> List<Visit> {
+  var visit = start, lane = List<Visit>()
+  while not seen.has((visit.stitch, visit.side)) {
+    seen.add((visit.stitch, visit.side))
+    lane.push(visit)
+    visit = @next(visit)
+  }
+
+  lane
+}
+
+// Numbers the lanes, from the first stitch's left one until they repeat a tile to the right.
+fn Mesh.chart(self) -> Chart {
+  var seen = Set<(Size, Side)>(), lanes = List<List<Visit>>()
+  var lane = @one_repeat(Visit { stitch: 0, side: :left, place: @stitches[0].place }, edit seen)
+  while lane.first_where(visit => visit.side == :left) is some(meeting) {
+    lanes.push(lane)
+    lane = @one_repeat(Visit { ..meeting, side: :right }, edit seen)
+  }
+
+  (width, length) = (lanes.size, seen.size)
+  var seats = List.filled(@stitches.size, Seat { lane: 0, ranks: [0, 0] })
+  for number, visits in lanes {
+    for rank, visit in visits {
+      tiles = visit.place.tiles_away(@tile)
+      seats[visit.stitch].ranks[Int(visit.side)] = rank - length * tiles.y
+      if visit.side == :left { seats[visit.stitch].lane = number - width * tiles.x }
+    }
+  }
+
+  Chart { width, length, seats }
 }

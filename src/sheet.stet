@@ -3,7 +3,7 @@ import unicode
 import ./colors
 import ./ground { Ground }
 import ./moves
-import ./strip { Strip }
+import ./strip { Strip, name_of }
 import ./tracing { Tracing }
 
 pub fn write(ground: Ground, strip: Strip, tracing: Tracing) -> Text {
@@ -24,11 +24,8 @@ fn pin_table(strip: Strip) -> Text {
   var rows: List<List<Text>> = [["Pin", "Pairs", "Moves", "Stitch"]]
   for done, index in strip.order {
     step = strip.steps[index]
-    (pairs, name) = match step.work {
-      :stitch(stitch) => ("{step.pair + 1}-{step.pair + 2}", "{strip.stitches[stitch].name}")
-      :turn => ("{step.pair + 1}", if step.pair == 0 { "left turn" } else { "right turn" })
-    }
-
+    pairs = if step.work == :turn { "{step.pair + 1}" } else { "{step.pair + 1}-{step.pair + 2}" }
+    name = name_of(step, strip.stitches)
     rows.push(["{done + 1}", pairs, moves.spell(strip.moves(step)), name])
   }
 

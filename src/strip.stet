@@ -1,7 +1,7 @@
 // Cuts a strip out of the endless mesh, turns the pairs at its edges, and orders the work.
 import ./grid { Point }
-import ./ground { Edge, Ground, Stitch, sends, index_at }
-import ./mesh { Mesh, Visit }
+import ./ground { Edge, Ground, Stitch, is_circle, sends, index_at }
+import ./mesh { Flaw, Mesh, Visit }
 import ./moves { Move }
 import ./order { Feed }
 
@@ -97,6 +97,11 @@ pub fn Strip.new(ground: Ground) -> Strip {
     result.stitches == ground.stitches and result.edge == ground.edge
   }
 
+  // A ground with a circle is refused, even if the circle is beyond the strip's edges.
+  claim every places: List<Point> {
+    if is_circle(ground, places) { fails }
+  }
+
   mesh = Mesh(ground)
   var steps = List<Step>(), lanes = List<Lane>()
   var anchor = Visit { stitch: 0, side: :left, place: mesh.stitches[0].place }
@@ -122,11 +127,18 @@ pub fn Strip.new(ground: Ground) -> Strip {
     anchor = Visit { ..meeting, side: :right }
   }
 
-  worked = order.find(steps.size, feeds_along(lanes)) catch _ {
-    panic("lanes that run down the pillow side by side can't wait for each other in a circle")
+  worked = order.find(steps.size, feeds_along(lanes)) catch circle {
+    fail Flaw.circular(circle.steps.map(step => name_of(steps[step], mesh.stitches)))
   }
 
   Strip { steps, lanes, order: worked, stitches: mesh.stitches, edge: ground.edge }
+}
+
+pub fn name_of(step: Step, stitches: [Stitch]) -> Text {
+  match step.work {
+    :stitch(stitch) => stitches[stitch].name
+    :turn => if step.pair == 0 { "left turn" } else { "right turn" }
+  }
 }
 
 pub fn Strip.moves(self, step: Step) -> [Move] {

@@ -132,9 +132,34 @@ fn completions(take ground: Ground, done: Int, arrivals: [Point], edit found: Li
   }
 }
 
+// Follows the pairs from each stitch of the tile, to see whether one comes back within a few steps.
+fn has_short_circle(ground: Ground) -> Bool {
+  for start in ground.stitches {
+    var places = Set.of([start.place])
+    for _ in 0..8 {
+      places = Set.of(places.keys().flat_map(place => {
+        stitch = stitch_at(ground, place)
+        stitch.targets.map(target => place.plus(target.minus(stitch.place)))
+      }))
+
+      if places.has(start.place) { return true }
+    }
+  }
+
+  false
+}
+
+// The claims would hold if every ground were refused, so this also counts those that aren't.
 test "every small mesh is refused or makes a sound strip" {
   set_time_limit(120s)
-  tile = each(at(1, 1), at(2, 1), at(1, 2), at(3, 1), at(1, 3), at(2, 2))
+  (tile, good) = each(
+    (at(1, 1), 2),
+    (at(2, 1), 4),
+    (at(1, 2), 10),
+    (at(3, 1), 8),
+    (at(1, 3), 38),
+    (at(2, 2), 46),
+  )
   blank = List.filled_by(tile.x * tile.y, i => Stitch {
     name: "s{i}",
     place: at(i % tile.x, i / tile.x),
@@ -145,10 +170,15 @@ test "every small mesh is refused or makes a sound strip" {
   var grounds = List<Ground>(), accepted = 0
   completions(Ground { tile, stitches: blank, pairs: 5, repeats: 2 }, 0, [], edit grounds)
   for ground in grounds {
-    strip = Strip(ground) catch _ { continue }
+    strip = Strip(ground) catch flaw {
+      expect flaw is not :uncharted
+      if flaw is :circular(_) { expect has_short_circle(ground) }
+      continue
+    }
+
     expect_follows(ground, strip)
     accepted += 1
   }
 
-  expect accepted > 0
+  expect accepted == good
 }
