@@ -1,11 +1,7 @@
 import ./ground { Spacing }
+import ./reading { attribute, between, measure }
 import ./samples
-
-// The value of an attribute in a line of SVG.
-fn attribute(line: Str, name: Str) -> Str {
-  (_, some(rest)) = line.cut_text(" {name}='") else panic("there's no {name} in {line}")
-  rest.cut('\'').0
-}
+import ./tracing
 
 test "each pin is drawn once, at life size, with its number in the working order" {
   for sample in samples.all() {
@@ -55,4 +51,90 @@ test "longer numbers are written smaller" {
   long = Ground { ..ground, repeats: 40 }
   expect draw(ground, Strip(ground)).contains("font-size='1.5' text-anchor")
   expect draw(long, Strip(long)).contains("font-size='1.125' text-anchor")
+}
+
+// A line of the SVG that has a dot and some words: a pin and its number, or a line of the key.
+data Marked { at: Spot, look: Text, words: Text, words_at: Spot }
+
+fn marks_in(svg: Str) -> List<Marked> {
+  svg.lines().filter(line => line.starts_with("<circle")).map(line => Marked {
+    at: vec2(measure(line, "cx"), measure(line, "cy")),
+    look: "{attribute(line, "fill")} in {attribute(line, "stroke")}",
+    words: words_in(line),
+    words_at: vec2(measure(line, "x"), measure(line, "y")),
+  })
+}
+
+fn words_in(line: Str) -> Text { between(line, "em'>", "</text>") }
+
+// Works from the pattern alone, by its numbers, its key and its lines, and expects to do just what
+// the sheet says.
+fn expect_same_as_sheet(ground: Ground) {
+  strip = Strip(ground)
+  printed = reading.read_sheet(sheet.write(ground, strip, tracing.follow(strip)))
+  svg = draw(ground, strip)
+  expect svg.contains(">{printed.summary}</text>")
+
+  key = marks_in(between(svg, "<g font-size='2.5'>", "</g>"))
+  pins = marks_in(between(svg, "<g fill='#4a5563'>", "</g>"))
+  expect pins.size == printed.rows.size
+  for done, row in printed.rows {
+    expect pins[done].words == "{done + 1}"
+    meanings = key.filter(mark => mark.look == pins[done].look).map(mark => mark.words)
+    expect meanings == [if row.pairs.size == 1 { "{row.moves} (turn)" } else { row.moves }]
+  }
+
+  expect key.all(mark => pins.any(pin => pin.look == mark.look))
+  expect (key + pins).all(
+    mark => reading.is_on_page(svg, mark.at) and reading.is_on_page(svg, mark.words_at)
+  )
+
+  lines = between(svg, "stroke-linejoin='round'>\n", "</g>").lines()
+  labels = between(svg, "font-weight='bold'>\n", "</g>").lines()
+  expect lines.size == ground.pairs and labels.size == ground.pairs
+  for index, line in lines {
+    spots = between(line, "d='M", "'").cut('M').0.words().map(word => reading.point(word))
+    worked = range_of(pins.size).filter(done => printed.rows[done].pairs.has(index + 1))
+    expect spots[1..spots.size - 1] == worked.map(done => pins[done].at)
+
+    // A pair's number stands just above the start of its line.
+    expect words_in(labels[index]) == "{index + 1}"
+    expect measure(labels[index], "x") == spots[0].x
+    expect 0.0 < spots[0].y - measure(labels[index], "y") < 2.0
+  }
+}
+
+fn range_of(count: Size) -> List<Size> { List.filled_by(count, i => i) }
+
+test "the pattern's numbers, key and lines give the same work as the sheet" {
+  for sample in samples.all() { expect_same_as_sheet(sample) }
+}
+
+type Width = Int where 2 <= it <= 7
+
+test "the pattern agrees with the sheet whatever the moves are" (seed: u64, pairs: Width) {
+  expect_same_as_sheet(Ground { ..samples.reworked(seed), pairs, repeats: 2 })
+}
+
+test "each pin's number is nearer to it than to any other pin" {
+  for sample in samples.all() {
+    ground = Ground { ..sample, pairs: 6, repeats: 2 }
+    pins = marks_in(between(draw(ground, Strip(ground)), "<g fill='#4a5563'>", "</g>"))
+    for index, pin in pins {
+      expect pins.find_min_by(other => (other.at - pin.words_at).length()) == index
+    }
+  }
+}
+
+test "the ruler is as long as it says, whatever the grid" {
+  size = each(0.1, 5.0, 40.0)
+  ground = Ground { ..samples.all()[0], grid: Spacing { across: size, down: size } }
+  svg = draw(ground, Strip(ground))
+  [line] = svg.lines().filter(line => line.ends_with(" mm</text>")) else panic("there's one ruler")
+
+  // A tick, a level line, and another tick.
+  expect words_in(line) == "20 mm" and attribute(line, "d").cut('m').1 == "0,-1v2m0,-1h20m0,-1v2"
+  expect reading.is_on_page(svg, reading.point(between(line, "d='M", "m")) + vec2(20.0, 1.0))
+  expect attribute(svg, "width") == "{attribute(svg, "viewBox").words().list()[2]}mm"
+  expect not svg.contains("transform")
 }

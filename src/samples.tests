@@ -1,5 +1,7 @@
 // Grounds that several modules' tests use.
+import random
 import ./ground { Ground }
+import ./moves { Move }
 
 const files = embed "../grounds/"
 
@@ -19,4 +21,21 @@ pub fn sketch(tile: Str, stitches: [Str]) -> Ground {
   }
 
   read(text)
+}
+
+// One of the grounds that come with the program, with any moves at its stitches and its edge.
+pub fn reworked(seed: u64) -> Ground {
+  var rng = random.new(seed)
+  var ground = copy (rng.choice(all()) else panic("there are no samples"))
+  ground.edge = with_pin(List.filled(1 + rng.below(5), Move.twist), edit rng)
+  for edit stitch in ground.stitches {
+    stitch.moves = with_pin(List.filled_by(rng.below(9), _ => Move.all[rng.below(4)]), edit rng)
+  }
+
+  ground
+}
+
+fn with_pin(take moves: List<Move>, edit rng: random.Rng) -> List<Move> {
+  moves.insert(rng.below(moves.size + 1), :pin)
+  moves
 }
