@@ -1,36 +1,14 @@
 import random
 import ./drawing { Spot }
+import ./looking
 import ./moves { Move }
+import ./reading
 import ./samples
+import ./sheet
 import ./tracing
 
 // Reads the path in a line of the SVG, as the points of its curves.
-fn points_in(line: Str) -> List<Spot> {
-  (_, some(rest)) = line.cut_text("d='") else panic("there's no path")
-  rest.cut('\'').0.replace("M", " ").replace("C", " ").words().map(word => {
-    [x, y] = word.split(',').map(part => part.to_float() else panic("{word} isn't a point"))
-      else panic("{word} isn't a point")
-    vec2(x, y)
-  })
-}
-
-// Straight pieces along each curve. Their ends avoid those of the curves, where threads cross.
-fn flattened(points: [Spot]) -> List<Spot> {
-  var flat: List<Spot> = [points[0]]
-  for i in 0..points.size - 1 by 3 {
-    for t in [0.02, 0.2, 0.4, 0.6, 0.8, 0.98] {
-      u = 1.0 - t
-      flat.push(
-        points[i] * (u * u * u)
-          + points[i + 1] * (3.0 * u * u * t)
-          + points[i + 2] * (3.0 * u * t * t)
-          + points[i + 3] * (t * t * t)
-      )
-    }
-  }
-
-  flat + [points[points.size - 1]]
-}
+fn points_in(line: Str) -> List<Spot> { looking.points_in(reading.attribute(line, "d")) }
 
 fn is_between(a: Spot, b: Spot, c: Spot, d: Spot) -> Bool {
   ((b - a).cross(c - a) > 0.0) != ((b - a).cross(d - a) > 0.0)
@@ -58,7 +36,7 @@ test "two threads cross in the picture just as often as they do on the pillow" {
   drawn = draw(ground, strip, traced)
     .lines()
     .filter(line => line.starts_with("<g><title>Thread"))
-    .map(line => flattened(points_in(line)))
+    .map(line => looking.flattened(points_in(line)))
   expect drawn.size == 12
   for a in 0..12 {
     for b in 0..a {
@@ -115,4 +93,53 @@ test "any moves at all can be drawn" (seed: u64, pairs: Width) {
   strip = Strip(ground)
   svg = draw(ground, strip, tracing.follow(strip)).lower_ascii()
   expect not svg.contains("nan") and not svg.contains("inf")
+}
+
+// Each thread has to pass the same threads as on the sheet, in the same order, on the same side and
+// at the same level, and no others.
+fn expect_same_as_sheet(plain: Ground) {
+  ground = Ground {
+    ..plain,
+    colors: List.filled_by(2 * plain.pairs, thread => colors.Color.rgb(u32(thread))),
+  }
+
+  strip = Strip(ground)
+  traced = tracing.follow(strip)
+  printed = reading.read_sheet(sheet.write(ground, strip, traced))
+  seen = looking.sightings(draw(ground, strip, traced), printed)
+  var crosses = List.filled(printed.rows.size, List<Spot>())
+  for thread, worked in looking.meetings_worked(printed) {
+    expect (thread, seen[thread].map(one => one.meeting))
+      == (thread, worked.map(one => one.meeting))
+    for i, one in worked {
+      if one.is_cross { crosses[one.row].push(seen[thread][i].at) }
+    }
+  }
+
+  // A stitch's crosses are centered on its pin.
+  for row, spots in crosses {
+    if spots.is_empty() { continue }
+    middle = vec2(spots.sum(at => at.x), spots.sum(at => at.y)) / F64(spots.size)
+    pin = drawing.spot(ground, strip.steps[strip.order[row]].place)
+    expect (middle - pin).length() < 0.25 * drawing.shortest_step(ground)
+  }
+}
+
+test "the preview shows each cross and twist of the sheet, over and under, and no other" {
+  set_time_limit(120s)
+  all = samples.all()
+  expect_same_as_sheet(Ground { ..all[each(0..all.size)], pairs: each(2, 5, 6), repeats: 2 })
+}
+
+test "each line of color lies on a wider outline, which parts it from the threads beneath" {
+  ground = Ground { ..samples.all()[0], pairs: 3, repeats: 1 }
+  strip = Strip(ground)
+  svg = draw(ground, strip, tracing.follow(strip))
+  outline_width = reading.measure(svg, "stroke-width")
+  paths = svg.split('<').filter(tag => tag.starts_with("path"))
+  expect paths.size == 24
+  for i in 0..paths.size by 2 {
+    expect paths[i] == "path d='{reading.attribute(paths[i + 1], "d")}'/>"
+    expect 0.0 < reading.measure(paths[i + 1], "stroke-width") < outline_width
+  }
 }
