@@ -1,5 +1,6 @@
 // Smooth curves through the passes of a thread.
-import ./drawing { Spot }
+import arrays
+import ./drawing { Area, Spot }
 import ./weave { Pass }
 
 // A cubic Bézier curve.
@@ -31,4 +32,32 @@ pub fn Curve.halves(self) -> (Curve, Curve) {
     Curve { start: @start, start_handle: early, end_handle: before, end: middle },
     Curve { start: middle, start_handle: after, end_handle: late, end: @end },
   )
+}
+
+pub fn Curve.has_end(self, at: Spot) -> Bool { @start == at or @end == at }
+
+pub fn Curve.far_end(self, near: Spot) -> Spot {
+  if @start == near { @end } else { @start }
+}
+
+// Whether all of the curve, apart from its end at `from`, lies toward one side of that end.
+pub fn Curve.leans(self, from: Spot, toward: Spot) -> Bool {
+  [@start_handle, @end_handle, @far_end(from)].all(point => (point - from).dot(toward) > 0.0)
+}
+
+pub fn Curve.points(self) -> [Spot; 4] { [@start, @start_handle, @end_handle, @end] }
+
+pub fn Curve.bounds(self) -> Area {
+  Area {
+    low: @start.min(@start_handle).min(@end_handle).min(@end),
+    high: @start.max(@start_handle).max(@end_handle).max(@end),
+  }
+}
+
+pub fn Curve.extent(self) -> F64 { (@bounds().high - @bounds().low).length() }
+
+// The least and the most that its points go in a direction.
+pub fn Curve.span(self, direction: Spot) -> (F64, F64) {
+  [a, b, c, d] = arrays.map(@points(), point => point.dot(direction))
+  (min(min(a, b), min(c, d)), max(max(a, b), max(c, d)))
 }

@@ -15,8 +15,9 @@ const least_angle = 1.15
 
 pub type Level = over | under | end
 
-// A thread goes through a crossing, or starts or stops. `heading` has length 1.
-pub data Pass { at: Spot, heading: Spot, level: Level }
+// A thread goes through a crossing, or starts or stops. `heading` has length 1. At a crossing,
+// `goes_right` says which way it moves on the pillow.
+pub data Pass { at: Spot, heading: Spot, level: Level, goes_right: Bool = false }
 
 // A crossing, or the end of a thread, which has no swap. `above` and `below` hold the beads before
 // and after it: first on the thread that comes from the left, and then on the other.
@@ -170,7 +171,12 @@ fn Net.passes(self, thread: [Threading]) -> List<Pass> {
   List.filled_by(thread.size, i => {
     bead = @beads[thread[i].bead]
     heading = if bead.swap is none { bead.axis } else { @headings(bead)[thread[i].side] }
-    Pass { at: bead.at, heading: heading.normalize_or_zero(), level: thread[i].level }
+    Pass {
+      at: bead.at,
+      heading: heading.normalize_or_zero(),
+      level: thread[i].level,
+      goes_right: thread[i].side == 0,
+    }
   })
 }
 

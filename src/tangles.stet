@@ -1,0 +1,152 @@
+// Checks that threads, as they're drawn, cross where they were worked and meet nowhere else.
+// It errs on the safe side: curves that come too close to be told apart count as meeting.
+import arrays
+import ./curve { Curve }
+import ./drawing { Area, Spot }
+import ./weave { Level, Pass }
+
+// Two curves are halved this many times in all before they count as meeting.
+const most_halvings = 20
+
+// A thread as it's drawn, with a curve from each pass to the next.
+pub data Thread { passes: List<Pass>, curves: List<Curve> }
+
+pub fn is_tangled(threads: [Thread]) -> Bool {
+  curves = threads.flat_map(thread => copy thread.curves)
+  not crosses_as_worked(threads)
+    or curves.any(one => meets_itself(one, most_halvings))
+    or any_meet(curves)
+}
+
+// A thread's directions as it comes to one of its passes, and as it leaves.
+data Joint { at: Spot, coming: Spot, going: Spot, level: Level, goes_right: Bool }
+
+// A crossing has to be shared by just two threads, of which the one from the left leaves to the
+// right. Any other pass has to be alone.
+fn crosses_as_worked(threads: [Thread]) -> Bool {
+  var joints = List<Joint>()
+  for thread in threads {
+    for i, pass in thread.passes {
+      (before, after) =
+        (thread.curves[max(i - 1, 0)], thread.curves[min(i, thread.curves.size - 1)])
+      joints.push(Joint {
+        at: if i == 0 { after.start } else { before.end },
+        coming: before.end - before.end_handle,
+        going: after.start_handle - after.start,
+        level: pass.level,
+        goes_right: pass.goes_right,
+      })
+    }
+  }
+
+  if not joints.all(joint => joint.at.is_finite()) { return false }
+  joints.sort_by(joint => (joint.at.x, joint.at.y, joint.goes_right))
+  for together in joints.chunks_by(joint => joint.at) {
+    is_right = match together {
+      [alone] => alone.level is not :over | :under
+      [leftward, rightward] => rightward.crosses(leftward)
+      else => false
+    }
+
+    if not is_right { return false }
+  }
+
+  true
+}
+
+fn Joint.crosses(self, leftward: Joint) -> Bool {
+  (@level, leftward.level) is (:over, :under) | (:under, :over)
+    and @goes_right
+    and not leftward.goes_right
+    and [@coming, @going].all(
+      own => own.cross(leftward.coming) > 0.0 and own.cross(leftward.going) > 0.0
+    )
+}
+
+// A curve can't loop if it always makes headway.
+fn meets_itself(whole: Curve, halvings: Int) -> Bool {
+  chord = whole.end - whole.start
+  points = whole.points()
+  if [1, 2, 3].all(i => (points[i] - points[i - 1]).dot(chord) > 0.0) { return false }
+  if halvings == 0 { return true }
+  (first, second) = whole.halves()
+  meets_itself(first, halvings - 1) or meets_itself(second, halvings - 1) or meet(first, second)
+}
+
+data Listed { index: Size, bounds: Area }
+
+// Sorts the curves into upright bands, and goes down each, so that only those nearby are compared.
+fn any_meet(curves: [Curve]) -> Bool {
+  bounds = curves.map(one => one.bounds())
+  width =
+    2.0 * bounds.sum(area => area.high.x - area.low.x + area.high.y - area.low.y) / F64(bounds.size)
+  var bands = Map<Int, List<Listed>>()
+  for index, area in bounds {
+    for band in band_of(area.low.x, width)..=band_of(area.high.x, width) {
+      bands.get_or_insert(band, []).push(Listed { index, bounds: area })
+    }
+  }
+
+  for _, edit band in bands {
+    band.sort_by(listed => listed.bounds.low.y)
+    for i, one in band {
+      for other in band[i + 1..] {
+        if other.bounds.low.y > one.bounds.high.y { break }
+        if other.bounds.low.x > one.bounds.high.x or other.bounds.high.x < one.bounds.low.x {
+          continue
+        }
+
+        if meet(curves[one.index], curves[other.index]) { return true }
+      }
+    }
+  }
+
+  false
+}
+
+fn band_of(x: F64, width: F64) -> Int {
+  (x / width).floor().to_int() else panic("a curve is too far away")
+}
+
+// Whether they have any point in common, apart from one that's an end of both.
+fn meet(one: Curve, other: Curve) -> Bool {
+  joints =
+    arrays.map([one.start, one.end], end => if other.has_end(end) { some(end) } else { none })
+  parts_meet(one, other, joints, most_halvings)
+}
+
+// A curve stays among its four points, so a line that parts those of two curves parts the curves.
+fn parts_meet(one: Curve, other: Curve, joints: [Spot?; 2], halvings: Int) -> Bool {
+  if are_parted(one, other) { return false }
+  for joint in joints {
+    if joint is some(at) and one.has_end(at) and other.has_end(at) and fan_out(at, one, other) {
+      return false
+    }
+  }
+
+  if halvings == 0 { return true }
+  (longer, shorter) = if one.extent() >= other.extent() { (one, other) } else { (other, one) }
+  (first, second) = longer.halves()
+  parts_meet(first, shorter, joints, halvings - 1)
+    or parts_meet(second, shorter, joints, halvings - 1)
+}
+
+fn are_parted(one: Curve, other: Curve) -> Bool {
+  for across in [
+    (one.end - one.start).perpendicular(),
+    (other.end - other.start).perpendicular(),
+    other.start + other.end - one.start - one.end,
+  ] {
+    (own, others) = (one.span(across), other.span(across))
+    if own.1 < others.0 or others.1 < own.0 { return true }
+  }
+
+  false
+}
+
+// Whether they leave an end that they share on opposite sides of a line through it.
+fn fan_out(joint: Spot, one: Curve, other: Curve) -> Bool {
+  across = (one.far_end(joint) - joint).normalize_or_zero()
+    - (other.far_end(joint) - joint).normalize_or_zero()
+  one.leans(joint, across) and other.leans(joint, -across)
+}
