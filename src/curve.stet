@@ -21,6 +21,14 @@ pub fn through(passes: [Pass], longest_bend: F64) -> List<Curve> {
   })
 }
 
+// The curve as it's written with this many decimal places.
+pub fn Curve.rounded(self, places: Size) -> Curve {
+  scale = F64(10).powi(places)
+  [start, start_handle, end_handle, end] =
+    arrays.map(@points(), point => point.map(length => (length * scale).round() / scale))
+  Curve { start, start_handle, end_handle, end }
+}
+
 // The same curve in two parts, divided halfway.
 pub fn Curve.halves(self) -> (Curve, Curve) {
   early = @start.mix(@start_handle, 0.5)

@@ -39,20 +39,28 @@ pub fn Area.around(ground: Ground, strip: Strip) -> Area {
   var area = Area { low: first, high: first }
   for lane in strip.lanes {
     for point in lane_spots(ground, strip, lane) {
-      area = Area { low: area.low.min(point), high: area.high.max(point) }
+      area = area.joined(Area { low: point, high: point })
     }
   }
 
   area
 }
 
+pub fn Area.joined(self, other: Area) -> Area {
+  Area { low: @low.min(other.low), high: @high.max(other.high) }
+}
+
 pub fn Area.grown(self, margin: F64) -> Area {
   Area { low: @low - vec2(margin, margin), high: @high + vec2(margin, margin) }
 }
 
-pub fn number(length: F64) -> Text { length.to_fixed(3).without_trailing_zeros() }
+pub fn number(length: F64, places: Size = 3) -> Text {
+  length.to_fixed(places).without_trailing_zeros()
+}
 
-pub fn coordinates(point: Spot) -> Text { "{number(point.x)},{number(point.y)}" }
+pub fn coordinates(point: Spot, places: Size = 3) -> Text {
+  "{number(point.x, places)},{number(point.y, places)}"
+}
 
 pub fn label(at: Spot, words: Str) -> Html {
   "<text x='{number(at.x)}' y='{number(at.y)}' dy='0.35em'>{words}</text>\n"

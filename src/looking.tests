@@ -5,8 +5,9 @@ import ./reading { Sheet, attribute }
 // A thread passes another. Threads are numbered from 0.
 pub data Meeting { other: Int, is_over: Bool, goes_right: Bool }
 
-// `row` is the position in the sheet of the pin where it happens.
-pub data Worked { row: Int, is_cross: Bool, meeting: Meeting }
+// `row` is the position in the sheet of the pin where it happens. The pin holds everything from its
+// first cross to its last.
+pub data Worked { row: Int, is_held: Bool, meeting: Meeting }
 
 // Works the sheet with bobbins, and returns whom each thread passes, from top to bottom.
 pub fn meetings_worked(sheet: Sheet) -> List<List<Worked>> {
@@ -14,7 +15,8 @@ pub fn meetings_worked(sheet: Sheet) -> List<List<Worked>> {
   var met = List.filled(bobbins.size, List<Worked>())
   for done, row in sheet.rows {
     expect row.pairs == [row.pairs[0]] or row.pairs == [row.pairs[0], row.pairs[0] + 1]
-    for letter in row.moves.chars {
+    for i, letter in row.moves.bytes {
+      is_held = row.moves.bytes[..i + 1].has('C') and row.moves.bytes[i..].has('C')
       (first, last) = (2 * row.pairs[0] - 2, 2 * row.pairs[row.pairs.size - 1] - 2)
       lefts: List<Int> = match letter {
         'C' => [first + 1]
@@ -29,7 +31,7 @@ pub fn meetings_worked(sheet: Sheet) -> List<List<Worked>> {
         is_cross = letter == 'C'
         for (thread, other, goes_right) in [(left, right, true), (right, left, false)] {
           meeting = Meeting { other, is_over: goes_right == is_cross, goes_right }
-          met[thread].push(Worked { row: done, is_cross, meeting })
+          met[thread].push(Worked { row: done, is_held, meeting })
         }
 
         bobbins.swap(at, at + 1)
@@ -47,10 +49,10 @@ pub fn points_in(path: Str) -> List<Spot> {
 }
 
 // Straight pieces along each curve. Their ends avoid those of the curves, where threads cross.
-pub fn flattened(points: [Spot]) -> List<Spot> {
+pub fn flattened(points: [Spot], stops: [F64]) -> List<Spot> {
   var flat: List<Spot> = [points[0]]
   for i in 0..points.size - 1 by 3 {
-    for t in [0.02, 0.1, 0.2, 0.35, 0.5, 0.65, 0.8, 0.9, 0.98] {
+    for t in stops {
       u = 1.0 - t
       flat.push(
         points[i] * (u * u * u)
@@ -63,6 +65,9 @@ pub fn flattened(points: [Spot]) -> List<Spot> {
 
   flat + [points[points.size - 1]]
 }
+
+// Threads can pass within a hair of each other, where longer pieces would cut across.
+const fine_stops = List.filled_by(100, i => 0.005 + 0.01 * F64(i))
 
 // An unbroken line of color.
 data Stroke { thread: Int, width: F64, points: List<Spot> }
@@ -80,7 +85,7 @@ fn strokes_in(svg: Str, sheet: Sheet) -> List<Stroke> {
       strokes.push(Stroke {
         thread,
         width: reading.measure(tag, "stroke-width"),
-        points: flattened(points_in(part)),
+        points: flattened(points_in(part), fine_stops),
       })
     }
   }

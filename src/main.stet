@@ -56,7 +56,10 @@ fn run(options: Options) {
   strip = Strip(given) catch e { fail Failure.refused("{options.ground.text()}: {e}") }
   traced = tracing.follow(strip)
   pins = pattern.draw(given, strip)
-  threads = preview.draw(given, strip, traced)
+  threads = preview.draw(given, strip, traced) catch e {
+    fail Failure.refused("{options.ground.text()}: {e}")
+  }
+
   save_pictures(options, [("pins.svg", pins), ("preview.svg", threads)]) catch io.Error(e) {
     fail Failure.write_failed("{e}")
   }

@@ -66,6 +66,16 @@ test "a circular ground is refused" with scenarios {
   })
 }
 
+test "a ground whose threads can't be drawn apart is refused" with scenarios {
+  with_tool(() => {
+    write_file("flat", "{torchon}grid 1000000,0.1")
+    stderr =
+      "lace: flat: the pins are too crowded to draw the threads apart, so space them more evenly\n"
+    expect run_command("flat out --pairs 3 --repeats 1") == CommandResult { exit_code: 1, stderr }
+    expect read_file("out/pins.svg") is none
+  })
+}
+
 test "a wrong option exits with 2" with scenarios {
   option = each("--pairs 1", "--repeats 0", "--pairs 1000001", "--colors red,,blue", "--wide")
   with_tool(() => {

@@ -3,9 +3,11 @@ import markup
 import vectors { vec2 }
 import ./colors
 import ./curve { Curve }
+import ./diagram
 import ./drawing { Area, coordinates, label, number }
 import ./ground { Ground }
 import ./strip { Strip }
+import ./tangles { Thread, is_tangled }
 import ./tracing { Tracing }
 import ./weave { Pass }
 
@@ -16,27 +18,73 @@ const caption_ink = "#c9d3e3"
 // However fine the lace is, a thread is shown this many millimeters thick.
 const shown_thickness = 1.1
 
+// By then a diagram's threads are a millionth as far apart as at first.
+const most_scales = 40
+
+// No layout of the threads shows the lace as it's worked.
+pub data TooCrowded {}
+
+pub TooCrowded is Shown {
+  fn text(self) -> Text {
+    "the pins are too crowded to draw the threads apart, so space them more evenly"
+  }
+}
+
+// Threads as they'll be written, with `places` decimal places.
+data Layout { threads: List<Thread>, thickness: F64, places: Size }
+
+fn Layout.new(laid: [List<Pass>], thickness: F64) -> Layout {
+  places = Size((2.0 - thickness.log10()).ceil().to_int_clamped(3, 15))
+  threads = laid.map(passes => Thread {
+    passes,
+    curves: curve.through(passes, 2.6 * thickness).map(part => part.rounded(places)),
+  })
+
+  Layout { threads, thickness, places }
+}
+
+// Threads that have settled look most like lace, but crowded ones can settle across each other.
+// Then they're drawn as a diagram, at the largest scale that keeps them apart.
+fn lay_out(ground: Ground, strip: Strip, tracing: Tracing) -> Layout {
+  claim if succeeds { not is_tangled(result.threads) }
+
+  laid = weave.lay_threads(ground, strip, tracing)
+  settled = Layout(laid, thickness_for(ground, laid))
+  if not is_tangled(settled.threads) { return settled }
+
+  var scale = diagram.Scale(ground)
+  for _ in 0..most_scales {
+    ruled = Layout(diagram.lay_threads(ground, strip, tracing, scale), 0.45 * scale.pitch)
+    if not is_tangled(ruled.threads) { return ruled }
+    scale = scale.finer()
+  }
+
+  fail TooCrowded {}
+}
+
 pub fn draw(ground: Ground, strip: Strip, tracing: Tracing) -> Text {
-  threads = weave.lay_threads(ground, strip, tracing)
-  thickness = thickness_for(ground, threads)
+  layout = lay_out(ground, strip, tracing)
+  (thickness, places) = (layout.thickness, layout.places)
   var wholes = List<Html>(), bridges = List<Html>()
-  for thread, passes in threads {
-    color = colors.of_thread(ground.colors, thread).code()
-    curves = curve.through(passes, 2.6 * thickness)
-    wholes.push(
-      "<g><title>Thread {thread + 1}</title>{strand(path(curves), color, thickness)}</g>\n"
-    )
-    bridges.push("{strand(bridge_path(passes, curves), color, thickness)}\n")
+  for index, thread in layout.threads {
+    color = colors.of_thread(ground.colors, index).code()
+    whole = layout.strand(path(thread.curves, places), color)
+    wholes.push("<g><title>Thread {index + 1}</title>{whole}</g>\n")
+    bridges.push("{layout.strand(bridge_path(thread, places), color)}\n")
   }
 
   font_size = 5.0 * thickness
-  area = Area.around(ground, strip)
+  var area = Area.around(ground, strip)
+  for thread in layout.threads {
+    for part in thread.curves { area = area.joined(part.bounds()) }
+  }
+
   title_at = area.low - vec2(0.0, 2.2 * font_size)
   right = max(area.high.x, area.low.x + drawing.text_width(ground.name, font_size))
   page = Area { low: title_at, high: vec2(right, area.high.y) }.grown(2.0 * font_size)
   body: Html = """
-    <g font-size='{number(font_size)}' fill='{caption_ink}'>{label(title_at, ground.name)}</g>
-    <g fill='none' stroke='{outline}' stroke-width='{number(1.4 * thickness)}' stroke-linejoin='round'>
+    <g font-size='{number(font_size, places)}' fill='{caption_ink}'>{label(title_at, ground.name)}</g>
+    <g fill='none' stroke='{outline}' stroke-width='{number(1.4 * thickness, places)}' stroke-linejoin='round'>
     {wholes}{bridges}</g>
 
     """
@@ -58,27 +106,26 @@ fn thickness_for(ground: Ground, threads: [List<Pass>]) -> F64 {
 }
 
 // A dark outline, and the color on top of it.
-fn strand(path: Str, color: Str, thickness: F64) -> Html {
-  "<path d='{path}'/><path d='{path}' stroke='{color}' stroke-width='{number(thickness)}' stroke-linecap='round'/>"
+fn Layout.strand(self, path: Str, color: Str) -> Html {
+  "<path d='{path}'/><path d='{path}' stroke='{color}' stroke-width='{number(@thickness, @places)}' stroke-linecap='round'/>"
 }
 
-fn path(curves: [Curve]) -> Text {
-  var data = "M{coordinates(curves[0].start)}"
+fn path(curves: [Curve], places: Size) -> Text {
+  var data = "M{coordinates(curves[0].start, places)}"
   for part in curves {
-    data.add(
-      "C{coordinates(part.start_handle)} {coordinates(part.end_handle)} {coordinates(part.end)}"
-    )
+    data.add("C{coordinates(part.start_handle, places)} {coordinates(part.end_handle, places)}")
+    data.add(" {coordinates(part.end, places)}")
   }
 
   data
 }
 
 // The parts of a thread that pass over another, which are drawn again on top of all the threads.
-fn bridge_path(passes: [Pass], curves: [Curve]) -> Text {
+fn bridge_path(thread: Thread, places: Size) -> Text {
   var data = ""
-  for i, pass in passes {
+  for i, pass in thread.passes {
     if pass.level == :over {
-      data.add(path([curves[i - 1].halves().1, curves[i].halves().0]))
+      data.add(path([thread.curves[i - 1].halves().1, thread.curves[i].halves().0], places))
     }
   }
 

@@ -1,5 +1,6 @@
 import random
 import ./drawing { Spot }
+import ./ground { Spacing }
 import ./looking
 import ./moves { Move }
 import ./reading
@@ -36,7 +37,9 @@ test "two threads cross in the picture just as often as they do on the pillow" {
   drawn = draw(ground, strip, traced)
     .lines()
     .filter(line => line.starts_with("<g><title>Thread"))
-    .map(line => looking.flattened(points_in(line)))
+    .map(line => looking.flattened(points_in(line), [
+      0.02, 0.1, 0.2, 0.35, 0.5, 0.65, 0.8, 0.9, 0.98,
+    ]))
   expect drawn.size == 12
   for a in 0..12 {
     for b in 0..a {
@@ -107,17 +110,17 @@ fn expect_same_as_sheet(plain: Ground) {
   traced = tracing.follow(strip)
   printed = reading.read_sheet(sheet.write(ground, strip, traced))
   seen = looking.sightings(draw(ground, strip, traced), printed)
-  var crosses = List.filled(printed.rows.size, List<Spot>())
+  var held = List.filled(printed.rows.size, List<Spot>())
   for thread, worked in looking.meetings_worked(printed) {
     expect (thread, seen[thread].map(one => one.meeting))
       == (thread, worked.map(one => one.meeting))
     for i, one in worked {
-      if one.is_cross { crosses[one.row].push(seen[thread][i].at) }
+      if one.is_held { held[one.row].push(seen[thread][i].at) }
     }
   }
 
-  // A stitch's crosses are centered on its pin.
-  for row, spots in crosses {
+  // A stitch is centered on its pin.
+  for row, spots in held {
     if spots.is_empty() { continue }
     middle = vec2(spots.sum(at => at.x), spots.sum(at => at.y)) / F64(spots.size)
     pin = drawing.spot(ground, strip.steps[strip.order[row]].place)
@@ -142,4 +145,92 @@ test "each line of color lies on a wider outline, which parts it from the thread
     expect paths[i] == "path d='{reading.attribute(paths[i + 1], "d")}'/>"
     expect 0.0 < reading.measure(paths[i + 1], "stroke-width") < outline_width
   }
+}
+
+// The rose mesh, with the same moves at every stitch.
+fn rose_of(letters: Str) -> Ground {
+  var rose =
+    copy samples.all().first_where(sample => sample.name == "Rose ground") else panic("no rose")
+  for edit stitch in rose.stitches { stitch.moves = moves.parse(letters) else panic("bad moves") }
+  Ground { ..rose, grid: Spacing { across: 5.0, down: 5.0 }, pairs: 10, repeats: 3 }
+}
+
+fn settles_cleanly(ground: Ground) -> Bool {
+  strip = Strip(ground)
+  laid = weave.lay_threads(ground, strip, tracing.follow(strip))
+  not is_tangled(Layout(laid, thickness_for(ground, laid)).threads)
+}
+
+// Otherwise the diagram would hide a fault in the settling.
+test "the grounds that come with the program need no diagram" {
+  set_time_limit(120s)
+  all = samples.all()
+  expect settles_cleanly(Ground { ..all[each(0..all.size)], pairs: each(2, 7), repeats: 2 })
+}
+
+// Left to settle, the first of these has 144 crossings that aren't worked.
+test "threads that would settle across each other are still shown as they're worked" {
+  set_time_limit(120s)
+  ground = rose_of(each("CTCTCTCT", "CTTT"))
+  expect not settles_cleanly(ground)
+  expect_same_as_sheet(ground)
+}
+
+type Paper = square | finest | coarse | wide | tall
+
+fn spacing_of(paper: Paper) -> Spacing {
+  (across, down) = match paper {
+    :square => (5.0, 5.0)
+    :finest => (0.1, 0.1)
+    :coarse => (1000.0, 1000.0)
+    :wide => (8.0, 1.0)
+    :tall => (2.0, 7.0)
+  }
+
+  Spacing { across, down }
+}
+
+test "the preview agrees with the sheet whatever the moves and the grid are" (
+  seed: u64,
+  pairs: Width,
+  paper: Paper,
+) {
+  set_time_limit(120s)
+  expect_same_as_sheet(Ground {
+    ..samples.reworked(seed),
+    pairs,
+    repeats: 1,
+    grid: spacing_of(paper),
+  })
+}
+
+test "a pair that swings wide of its pins stays on the page" {
+  expect_same_as_sheet(Ground {
+    ..samples.reworked(0),
+    pairs: 2,
+    repeats: 1,
+    grid: spacing_of(:wide),
+  })
+}
+
+test "threads that pass within a hair of each other don't cross" {
+  set_time_limit(120s)
+  expect_same_as_sheet(Ground {
+    ..samples.reworked(1000),
+    pairs: 4,
+    repeats: 1,
+    grid: spacing_of(:tall),
+  })
+}
+
+test "the preview agrees with the sheet where pairs go up the pillow" {
+  set_time_limit(120s)
+  var sheared =
+    samples.sketch("2,4", ["a 0,0 1,-1 -1,3", "b 1,3 2,2 0,6", "c 0,2 1,1 -1,5", "d 1,1 2,0 0,4"])
+  letters = each("p", "TTTT", "C", "CT", "TTCTCTpCLL")
+  for edit stitch in sheared.stitches {
+    stitch.moves = moves.parse(letters) else panic("bad moves")
+  }
+
+  expect_same_as_sheet(Ground { ..sheared, pairs: each(2, 5), repeats: 1 })
 }

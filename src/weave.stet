@@ -13,10 +13,10 @@ const settling_rounds = 120
 // Threads that would pass at less than this angle, in radians, are bent so that both can be seen.
 const least_angle = 1.15
 
-pub type Level = over | under | end
+pub type Level = over | under | bend | end
 
-// A thread goes through a crossing, or starts or stops. `heading` has length 1. At a crossing,
-// `goes_right` says which way it moves on the pillow.
+// A thread goes through a crossing, bends, or starts or stops. `heading` has length 1. At a
+// crossing, `goes_right` says which way it moves on the pillow.
 pub data Pass { at: Spot, heading: Spot, level: Level, goes_right: Bool = false }
 
 // A crossing, or the end of a thread, which has no swap. `above` and `below` hold the beads before

@@ -28,3 +28,9 @@ done
 "$PROGRAM" "$grounds/torchon.lace" out --pairs 100 --repeats 400 > sheet
 grep -qx '100 pairs, 400 repeats, 39,600 stitches, 800 turns' sheet
 check_outputs
+
+# Plaits on the rose mesh tangle as they settle, so this is the diagram at a large size.
+sed -E 's/ (CTCT |CTpCT) to / CTCTCTCT to /' "$grounds/rose.lace" > plaits.lace
+"$PROGRAM" plaits.lace out --pairs 60 --repeats 60 > sheet
+test "$(grep -c ' CTCTCTCTp ' sheet)" = 10680
+check_outputs
