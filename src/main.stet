@@ -24,6 +24,11 @@ Options is cli.Cli { ground as "GROUND", folder as "FOLDER" }
 // Each holds the message for the user.
 type Failure = refused(Text) | bad_usage(Text) | write_failed(Text)
 
+// Nothing is saved for a ground that's refused.
+claim before io.make_folders(_, _) { Strip.new returned _ and preview.draw returned _ }
+claim before io.save(_, _, _) { Strip.new returned _ and preview.draw returned _ }
+claim never uses files except [io.read_text, io.is_same_file, io.make_folders, io.save]
+
 // The ground's file, with any settings that the command line overrides.
 fn read_ground(options: Options) -> Ground {
   text = io.read_text(options.ground.path()) catch e { fail Failure.bad_usage("{e}") }

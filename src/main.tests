@@ -48,12 +48,29 @@ test "a folder that can't be made exits with 3" with scenarios {
   })
 }
 
-test "a picture never overwrites the ground" with scenarios {
+test "the sheet and both pictures are of the strip that the options ask for" with scenarios {
+  given = Ground { ..ground.parse(torchon), pairs: 3, repeats: 2, colors: [:named(:teal)] }
+  strip = Strip(given)
+  traced = tracing.follow(strip)
+  (stdout, pins, threads) = (
+    sheet.write(given, strip, traced),
+    pattern.draw(given, strip),
+    preview.draw(given, strip, traced),
+  )
   with_tool(() => {
-    write_file("pins.svg", torchon)
-    stderr = "lace: saving pins.svg would overwrite the ground\n"
-    expect run_command("pins.svg .") == CommandResult { exit_code: 2, stderr }
-    expect read_file("pins.svg") == torchon
+    expect run_command("torchon out --pairs 3 --repeats 2 --colors teal")
+      == CommandResult { stdout }
+    expect read_file("out/pins.svg") == pins and read_file("out/preview.svg") == threads
+  })
+}
+
+test "a picture never overwrites the ground" with scenarios {
+  name = each("pins.svg", "preview.svg")
+  with_tool(() => {
+    write_file(name, torchon)
+    stderr = "lace: saving {name} would overwrite the ground\n"
+    expect run_command("{name} .") == CommandResult { exit_code: 2, stderr }
+    expect read_file(name) == torchon
   })
 }
 
