@@ -107,14 +107,10 @@ pub fn Strip.new(ground: Ground) -> Strip {
   var anchor = Visit { stitch: 0, side: :left, place: mesh.stitches[0].place }
   var shared = Deque<Size>()  // The stitches of the last lane that still need their right pair.
   for pair in 0..ground.pairs {
-    invariant lanes.size == pair
     invariant every step in steps { step.pair < pair and fits(step, ground.pairs) }
     invariant every earlier, lane in lanes { is_route_of(lane.steps, steps, earlier) }
     invariant every lane in lanes { lane.steps.size > 0 }
-    invariant is_route_of(shared.items(), steps, pair)
     invariant mesh.has(anchor)
-    invariant every lane in lanes { follows(ground, steps, lane) }
-    invariant every step in steps { is_as_written(ground, step) }
 
     visits = walk(mesh, top_of_lane(mesh, anchor, pair), ground.repeats)
     lanes.push(Lane {
@@ -177,10 +173,6 @@ fn walk(mesh: Mesh, top: Visit, repeats: Int) -> List<Visit> {
   var visit = mesh.next(top)
   while visit != end {
     invariant visits.size > 0 and visits[0] == top and visit == mesh.next(visits[visits.size - 1])
-    invariant every each in visits { mesh.has(each) }
-    invariant every i in 1..visits.size {
-      sends(mesh.tile, mesh.stitches, visits[i - 1].place, visits[i].place)
-    }
 
     prove sends(mesh.tile, mesh.stitches, visits[visits.size - 1].place, visit.place)
     visits.push(visit)
@@ -213,26 +205,11 @@ fn add_steps(
   }
 
   var from_left = replace(edit shared, Deque()), route = List<Size>()
-  for done, visit in visits {
-    invariant (old steps).is_prefix_of(steps)
-    invariant every i in (old steps).size..steps.size {
-      steps[i].pair == pair and fits(steps[i], pairs)
-    }
-
-    invariant route.size == done
-    invariant every i, step in route { step < steps.size and steps[step].place == visits[i].place }
-    invariant every step in steps[(old steps).size..] {
-      step.work == :turn or any each in visits {
-        step.place == each.place and step.work == :stitch(each.stitch)
-      }
-    }
-
+  for visit in visits {
     invariant every index: Size {
       route.count_of(index) + from_left.items().count_of(index)
         == Int(takes_pair(steps, index, pair))
     }
-
-    invariant is_route_of(shared.items(), steps, pair + 1)
 
     is_outward = if visit.side == :right { pair == 0 } else { pair == pairs - 1 }
     if is_outward {

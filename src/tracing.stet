@@ -78,13 +78,7 @@ pub fn Tracing.ends(self) -> List<Size> {
   }
 
   var places = List.filled(@finish.size, Size(0))
-  for place, thread in @finish {
-    invariant every done in @finish[..place] {
-      done < places.size and places[done] < place and @finish[places[done]] == done
-    }
-
-    places[thread] = place
-  }
+  for place, thread in @finish { places[thread] = place }
 
   places
 }

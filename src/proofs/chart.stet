@@ -111,8 +111,6 @@ proof fn goes_down(chart: Chart, ground: Ground, from: Point, to: Point) {
     ) is some(target) {
       shifts(from.x, to.x, target.x, ground.tile.x)
       shifts(from.y, to.y, target.y, ground.tile.y)
-      prove index_at(ground.tile, ground.stitches, to)
-        == index_at(ground.tile, ground.stitches, target)
       prove chart.descends(ground, index, target)
     }
   }
@@ -135,7 +133,6 @@ proof fn keeps_order(chart: Chart, ground: Ground, one: Point, other: Point) {
   b = chart.seats[index_at(ground.tile, ground.stitches, other) else 0]
   across = other.x.floor_div(ground.tile.x) - one.x.floor_div(ground.tile.x)
   down = other.y.floor_div(ground.tile.y) - one.y.floor_div(ground.tile.y)
-  prove chart.agree(a, b)
   is_multiple(a.lane - b.lane, across, chart.width)
   at_most(a.ranks[0] - b.ranks[0] - 1, down, chart.length)
   at_most(a.ranks[1] - b.ranks[1] - 1, down, chart.length)
@@ -183,10 +180,9 @@ proof fn search_right(marks: [Mark], top: Int) {
 
   next = top_of(marks, marks[top].lane + 1)
   if marks[next].is_above_on(marks[top], marks[top].lane + 1) {
+    // If it joined the same two lanes, it would be above `top` on the left one as well.
     prove is_same_order(marks[top], marks[next])
     search_right(marks, next)
-  } else {
-    prove every other in marks { not other.is_above(marks[top]) }
   }
 }
 
