@@ -66,3 +66,10 @@ test "a crossing has to be drawn once, by both of its threads, and the right way
     slanted(0.0, 0.0, :under, false),
   ])
 }
+
+test "a thread that loops between two passes is tangled" {
+  part = bent([0, 0, 9, 5, -6, 5, 3, 0])
+  passes = [part.start, part.end].map(at => Pass { at, heading: vec2(0.0, 1.0), level: :end })
+  expect is_tangled([Thread { passes, curves: [part] }])
+  expect not is_tangled([Thread { passes, curves: [bent([0, 0, 1, 5, 2, 5, 3, 0])] }])
+}
