@@ -5,6 +5,9 @@
   pin and comes back in. A turn has one pair, so it isn't counted as a stitch. There's no footside
   with an edge pair of its own.
 - **Does every stitch have a pin?** The spec orders "pins" and "stitches" alike, so here it does.
+- **What if the preview can't be drawn truly?** Rule 7 has no exception, so here the ground is
+  refused, though its sheet and pattern could be made. That has only been seen on grids with one
+  spacing over 100,000 times the other.
 
 ## Rules that must always hold
 1. Every stitch takes exactly two pairs in and sends two out.

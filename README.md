@@ -10,7 +10,9 @@ the pins, and follows every thread through its crosses and twists.
 It prints the working order and where each thread ends, and saves two pictures in the folder:
 
 - **pins.svg** is the pattern to prick, at life size, with the pins numbered in working order.
-- **preview.svg** shows each thread in its color, passing over and under the others.
+- **preview.svg** shows each thread in its color, passing over and under the others. The threads
+  settle as if they were pulled taut. If that would make them cross anywhere that they aren't worked,
+  as long plaits can, the whole strip is drawn as a diagram instead, with a straight braid at each pin.
 
 grounds/ has five grounds to start from. The exit code is 1 if the ground is refused, 2 for a wrong
 option or a file that can't be read, and 3 if the output can't be written.
@@ -52,27 +54,44 @@ another first for a different edge.
 
 A ground is refused, with the reason, if a pair arrives at no stitch, a stitch doesn't take in two
 pairs and send out two, stitches wait for each other in a circle, pairs meet outside a stitch, the
-pairs drift sideways, or the mesh falls apart into ribbons.
+pairs drift sideways, the mesh falls apart into ribbons, or its threads can't be drawn apart.
 
 ## What's proved, and what's only tested
 
-Proved, for every ground that's accepted:
+The proofs start from the ground as it has been read, and end at the strip and its threads, before
+they're written out. They say nothing of a run that panics.
 
-- Every stitch of the tile takes exactly two pairs in and sends two out.
+Proved:
+
+- Every stitch takes exactly two pairs in and sends two out, in the tile and in the strip. A stitch
+  is on the way of the two neighboring pairs that it names, once each, and of no other. A turn is on
+  the way of one outermost pair.
+- Each pair goes from pin to pin as the file sends it, for as many tiles as were asked for. Each
+  stitch has the moves that the file gives for its place.
 - The working order has each of the strip's pins once, and none comes before a pin that one of its
-  pairs comes from. Where pins wait for each other in a circle, no order is ever given.
-- The same threads that start the strip reach its end, each once.
+  pairs comes from.
+- A ground in which stitches wait for each other in a circle is never accepted, however large the
+  circle is, and even if it's outside the strip.
 - Working a stitch moves the threads just as its crosses and twists say, and moves no others.
+- Each thread ends where it would if every pin were worked in order, with its own pairs and moves.
+  The same threads that start the strip reach its end, each once.
+- Nothing is saved until the ground has been accepted and its preview has been drawn.
 
-Checked on every run: each stitch of the strip is reached by both of its pairs.
+Checked on every run:
+
+- Neighboring pairs come to the stitches that they share in the same order. The first two proofs rest
+  on this check, and the program panics if it fails. No ground is known to fail it.
+- The middle lines of the preview's threads meet only at the crossings that were laid out, and do
+  cross there. If no layout passes, the ground is refused. The check itself is only tested. It
+  ignores the threads' thickness, so in a tight bend one thread can partly hide another.
 
 Only tested:
 
-- That the strip's pairs go where the file sends them, and that good grounds are accepted. The tests
-  try thousands of small meshes, and the five grounds with their pins nudged at random.
-- That each pin is worked with the right pairs and moves. A plain model has to agree on where the
-  threads end.
-- Reading the file, giving the right reason for a refusal, and writing the sheet and the pictures.
-- That threads cross in the preview just as often as on the pillow, for the five grounds. The
-  preview's shapes are an approximation, and where many twists crowd into a sharp bend, threads can
-  overlap that wouldn't in the lace.
+- That good grounds are accepted, and that a circle which is reported is real. The tests try
+  thousands of small meshes, and the five grounds with their pins nudged at random.
+- That no two pins share a place, so that a pair only turns where its partner is beyond the edge.
+- Reading the file, giving the right reason for a refusal, and writing the sheet.
+- That the pictures show the same lace as the sheet. The tests read all three back from their text,
+  for the five grounds, and for their meshes with random moves. In the pattern they compare each
+  pin's number, its moves in the key, each pair's number and line, and the ruler. In the preview,
+  each thread has to pass the same threads as on the sheet, in order, over or under, and no others.
