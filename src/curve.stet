@@ -1,5 +1,4 @@
 // Smooth curves through the passes of a thread.
-import arrays
 import ./drawing { Area, Spot }
 import ./weave { Pass }
 
@@ -24,9 +23,16 @@ pub fn through(passes: [Pass], longest_bend: F64) -> List<Curve> {
 // The curve as it's written with this many decimal places.
 pub fn Curve.rounded(self, places: Size) -> Curve {
   scale = F64(10).powi(places)
-  [start, start_handle, end_handle, end] =
-    arrays.map(@points(), point => point.map(length => (length * scale).round() / scale))
-  Curve { start, start_handle, end_handle, end }
+  Curve {
+    start: snapped(@start, scale),
+    start_handle: snapped(@start_handle, scale),
+    end_handle: snapped(@end_handle, scale),
+    end: snapped(@end, scale),
+  }
+}
+
+fn snapped(point: Spot, scale: F64) -> Spot {
+  point.map(length => (length * scale).round() / scale)
 }
 
 // The same curve in two parts, divided halfway.
@@ -66,6 +72,7 @@ pub fn Curve.extent(self) -> F64 { (@bounds().high - @bounds().low).length() }
 
 // The least and the most that its points go in a direction.
 pub fn Curve.span(self, direction: Spot) -> (F64, F64) {
-  [a, b, c, d] = arrays.map(@points(), point => point.dot(direction))
+  (a, b) = (@start.dot(direction), @start_handle.dot(direction))
+  (c, d) = (@end_handle.dot(direction), @end.dot(direction))
   (min(min(a, b), min(c, d)), max(max(a, b), max(c, d)))
 }

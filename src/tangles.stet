@@ -1,6 +1,5 @@
 // Checks that threads, as they're drawn, cross where they were worked and meet nowhere else.
 // It errs on the safe side: curves that come too close to be told apart count as meeting.
-import arrays
 import ./curve { Curve }
 import ./drawing { Area, Spot }
 import ./weave { Level, Pass }
@@ -110,8 +109,10 @@ fn band_of(x: F64, width: F64) -> Int {
 
 // Whether they have any point in common, apart from one that's an end of both.
 fn meet(one: Curve, other: Curve) -> Bool {
-  joints =
-    arrays.map([one.start, one.end], end => if other.has_end(end) { some(end) } else { none })
+  joints: [Spot?; 2] = [
+    if other.has_end(one.start) { one.start } else { none },
+    if other.has_end(one.end) { one.end } else { none },
+  ]
   parts_meet(one, other, joints, most_halvings)
 }
 
