@@ -126,6 +126,15 @@ test "each pin's number is nearer to it than to any other pin" {
   }
 }
 
+test "a steep torchon has no number beside its neighbor's pin" {
+  torchon = samples.sketch("2,2", ["a 0,0 -1,1 1,1", "b 1,1 0,2 2,2"])
+  ground = Ground { ..torchon, pairs: 14, repeats: 12, grid: Spacing { across: 2.0, down: 5.0 } }
+  pins = marks_in(between(draw(ground, Strip(ground)), "<g fill='#4a5563'>", "</g>"))
+  for index, pin in pins {
+    expect pins.find_min_by(other => (other.at - pin.words_at).length()) == index
+  }
+}
+
 test "the ruler is as long as it says, whatever the grid" {
   size = each(0.1, 5.0, 40.0)
   ground = Ground { ..samples.all()[0], grid: Spacing { across: size, down: size } }
