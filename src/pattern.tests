@@ -116,23 +116,72 @@ test "the pattern agrees with the sheet whatever the moves are" (seed: u64, pair
   expect_same_as_sheet(Ground { ..samples.reworked(seed), pairs, repeats: 2 })
 }
 
-test "each pin's number is nearer to it than to any other pin" {
-  for sample in samples.all() {
-    ground = Ground { ..sample, pairs: 6, repeats: 2 }
-    pins = marks_in(between(draw(ground, Strip(ground)), "<g fill='#4a5563'>", "</g>"))
-    for index, pin in pins {
-      expect pins.find_min_by(other => (other.at - pin.words_at).length()) == index
+// The paper that a dot or a number takes up, as its middle and half of its size.
+data Print { at: Spot, half: Spot }
+
+// In the usual sans-serif fonts, a digit is 0.56 of the font's size wide and 0.72 high.
+fn printed_number(line: Str, font_size: F64) -> Print {
+  Print {
+    at: vec2(measure(line, "x"), measure(line, "y")),
+    half: vec2(0.28 * F64(words_in(line).size), 0.36) * font_size,
+  }
+}
+
+fn printed_dot(line: Str) -> Print {
+  radius = measure(line, "r") + measure(line, "stroke-width") / 2.0
+  Print { at: vec2(measure(line, "cx"), measure(line, "cy")), half: vec2(radius, radius) }
+}
+
+// Each number has to be nearest to the pin or the pair that it names, and nothing may be printed
+// over anything else.
+fn expect_readable(ground: Ground) {
+  svg = draw(ground, Strip(ground))
+  heading = svg.lines().first_where(line => line.contains("text-anchor")) else panic("no numbers")
+  font_size = measure(heading, "font-size")
+  pins = between(svg, "<g fill='#4a5563'>\n", "</g>").lines()
+  dots = pins.map(line => printed_dot(line))
+  pin_numbers = pins.map(line => printed_number(line, font_size))
+  starts = between(svg, "stroke-linejoin='round'>\n", "</g>")
+    .lines()
+    .map(line => reading.point(between(line, "d='M", " ")))
+  pair_numbers = between(svg, "font-weight='bold'>\n", "</g>")
+    .lines()
+    .map(line => printed_number(line, font_size))
+  for (numbers, named) in [(pin_numbers, dots.map(dot => dot.at)), (pair_numbers, starts)] {
+    for index, one in numbers {
+      expect named.find_min_by(at => (at - one.at).length()) == index
     }
+  }
+
+  prints = dots + pin_numbers + pair_numbers
+  for i, one in prints {
+    expect one.half.x > 0.0
+    for other in prints[..i] {
+      gap = (one.at - other.at).abs() - one.half - other.half
+      expect gap.x > 0.0 or gap.y > 0.0
+    }
+  }
+}
+
+test "each number is nearest to what it names, and clear of the others" {
+  for sample in samples.all() {
+    expect_readable(sample)
+    expect_readable(Ground { ..sample, pairs: 6, repeats: 2 })
   }
 }
 
 test "a steep torchon has no number beside its neighbor's pin" {
   torchon = samples.sketch("2,2", ["a 0,0 -1,1 1,1", "b 1,1 0,2 2,2"])
-  ground = Ground { ..torchon, pairs: 14, repeats: 12, grid: Spacing { across: 2.0, down: 5.0 } }
-  pins = marks_in(between(draw(ground, Strip(ground)), "<g fill='#4a5563'>", "</g>"))
-  for index, pin in pins {
-    expect pins.find_min_by(other => (other.at - pin.words_at).length()) == index
-  }
+  expect_readable(Ground {
+    ..torchon,
+    pairs: 14,
+    repeats: 12,
+    grid: Spacing { across: 2.0, down: 5.0 },
+  })
+}
+
+test "the numbers can be read wherever the pins are" (seed: u64) {
+  expect_readable(Ground { ..samples.distorted(seed), pairs: 12, repeats: 5 })
 }
 
 test "the ruler is as long as it says, whatever the grid" {

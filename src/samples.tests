@@ -1,6 +1,8 @@
 // Grounds that several modules' tests use.
 import random
-import ./ground { Ground }
+import ./grid { Point }
+import ./ground { Ground, Spacing }
+import ./mesh { Mesh }
 import ./moves { Move }
 
 const files = embed "../grounds/"
@@ -38,4 +40,56 @@ pub fn reworked(seed: u64) -> Ground {
 fn with_pin(take moves: List<Move>, edit rng: random.Rng) -> List<Move> {
   moves.insert(rng.below(moves.size + 1), :pin)
   moves
+}
+
+// A reworked ground on any grid, with its pins moved about as far as they can go and still make
+// lace. Pins that no pair joins may then be close together, and pairs may part at narrow angles.
+pub fn distorted(seed: u64) -> Ground {
+  var rng = random.new(seed +% 1)
+  var ground = reworked(seed)
+  ground.tile = doubled(ground.tile)
+  for edit stitch in ground.stitches {
+    stitch.place = doubled(stitch.place)
+    stitch.targets = [doubled(stitch.targets[0]), doubled(stitch.targets[1])]
+  }
+
+  for _ in 0..rng.below(40) {
+    place = ground.stitches[rng.below(ground.stitches.size)].place
+    moved = with_pin_moved(ground, place, Point { x: rng.below(3) - 1, y: rng.below(3) - 1 })
+    if makes_lace(moved) { ground = moved }
+  }
+
+  spacings = [0.1, 0.5, 1.0, 1.5, 2.0, 2.5, 3.0, 5.0]
+  ground.grid = Spacing { across: spacings[rng.below(8)], down: spacings[rng.below(8)] }
+  ground
+}
+
+fn doubled(point: Point) -> Point { point.plus(point) }
+
+fn with_pin_moved(take ground: Ground, place: Point, shift: Point) -> Ground {
+  tile = ground.tile
+  for edit stitch in ground.stitches {
+    points = [stitch.place, stitch.targets[0], stitch.targets[1]].map(
+      point => if point.within(tile) == place { point.plus(shift) } else { point }
+    )
+    stitch.place = points[0].within(tile)
+    wrap = stitch.place.minus(points[0])
+    stitch.targets = [points[1].plus(wrap), points[2].plus(wrap)]
+  }
+
+  ground
+}
+
+// Whether the ground would be accepted, had it come from a file.
+fn makes_lace(ground: Ground) -> Bool {
+  for stitch in ground.stitches {
+    if ground.stitches.count(other => other.place == stitch.place) > 1 { return false }
+    for target in stitch.targets {
+      step = target.minus(stitch.place)
+      if step.x.abs() > ground.tile.x or step.y.abs() > ground.tile.y { return false }
+    }
+  }
+
+  _ = Mesh.new(ground) catch _ { return false }
+  true
 }
