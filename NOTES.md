@@ -22,6 +22,8 @@
 - The work goes in diagonal rows: each pin of the leftmost pair in turn, after all that it waits for.
 - Pins, pairs and threads are numbered from 1, and pairs and threads from the left. A pair's number
   is its position on the pillow, and a thread's is the position where it started.
+- In the pattern, each number is nearest to the pin or pair that it names, and touches no other number
+  or dot. It may lie on a pair's line. All the numbers and dots shrink together until that holds.
 - The strip begins at row 0. If pairs go upward, its ends may slant, so that no stitch lacks a feeder.
 - A stitch needn't have a cross. A turn needs at least one twist.
 - Two pairs can't run side by side between the same two stitches. Write a plait as one long stitch.

@@ -34,13 +34,12 @@ pub fn shortest_step(ground: Ground) -> F64 {
 
 pub data Area { low: Spot, high: Spot }
 
+pub fn Area.at(point: Spot) -> Area { Area { low: point, high: point } }
+
 pub fn Area.around(ground: Ground, strip: Strip) -> Area {
-  first = spot(ground, strip.steps[0].place)
-  var area = Area { low: first, high: first }
+  var area = Area.at(spot(ground, strip.steps[0].place))
   for lane in strip.lanes {
-    for point in lane_spots(ground, strip, lane) {
-      area = area.joined(Area { low: point, high: point })
-    }
+    for point in lane_spots(ground, strip, lane) { area = area.joined(Area.at(point)) }
   }
 
   area
@@ -52,6 +51,18 @@ pub fn Area.joined(self, other: Area) -> Area {
 
 pub fn Area.grown(self, margin: F64) -> Area {
   Area { low: @low - vec2(margin, margin), high: @high + vec2(margin, margin) }
+}
+
+pub fn Area.touches(self, other: Area) -> Bool {
+  @low.x <= other.high.x
+    and other.low.x <= @high.x
+    and @low.y <= other.high.y
+    and other.low.y <= @high.y
+}
+
+// Which band a coordinate is in, when the page is cut into bands of this width.
+pub fn band_of(coordinate: F64, width: F64) -> Int {
+  (coordinate / width).floor().to_int() else panic("a point is too far away")
 }
 
 pub fn number(length: F64, places: Size = 3) -> Text {

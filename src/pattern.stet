@@ -4,6 +4,7 @@ import vectors { vec2 }
 import ./drawing { Area, Spot, coordinates, label, number }
 import ./ground { Ground }
 import ./moves
+import ./numbering { Numbering }
 import ./sheet
 import ./strip { Step, Strip }
 
@@ -15,9 +16,9 @@ const inks: List<Text> = ["#1d2430", "#c62828", "#1565c0", "#2e7d32", "#8e24aa",
 
 pub fn draw(ground: Ground, strip: Strip) -> Text {
   area = Area.around(ground, strip)
-  most_digits = "{strip.steps.size}".size
-  font_size = min(2.0, 0.9 * drawing.shortest_step(ground) / F64(max(most_digits, 3)))
   lanes = strip.lanes.map(lane => drawing.lane_spots(ground, strip, lane))
+  numbers = Numbering(ground, strip, lanes)
+  font_size = numbers.font_size
   key = Key(strip)
 
   summary = sheet.summary(ground, strip)
@@ -39,9 +40,9 @@ pub fn draw(ground: Ground, strip: Strip) -> Text {
     {lanes.map(lane => pair_line(lane, 0.4 * font_size))}</g>
     <g font-size='{number(font_size)}' text-anchor='middle'>
     <g fill='#1565c0' font-weight='bold'>
-    {pair_numbers(lanes, font_size)}</g>
+    {pair_numbers(numbers)}</g>
     <g fill='#4a5563'>
-    {pins(ground, strip, lanes, key, font_size)}</g>
+    {pins(ground, strip, key, numbers)}</g>
     </g>
 
     """
@@ -116,59 +117,16 @@ fn pair_line(spots: [Spot], arrow_size: F64) -> Html {
   "<path d='{path}'/>\n"
 }
 
-fn pair_numbers(lanes: [List<Spot>], font_size: F64) -> List<Html> {
-  List.filled_by(
-    lanes.size,
-    pair => label(lanes[pair][0] - vec2(0.0, 0.8 * font_size), "{pair + 1}"),
-  )
+fn pair_numbers(numbers: Numbering) -> List<Html> {
+  List.filled_by(numbers.pairs.size, pair => label(numbers.pairs[pair], "{pair + 1}"))
 }
 
-fn pins(ground: Ground, strip: Strip, lanes: [List<Spot>], key: Key, font_size: F64) -> List<Html> {
-  var lines_from = List.filled(strip.steps.size, List<Spot>())
-  for pair, lane in strip.lanes {
-    for i, step in lane.steps {
-      for neighbor in [i, i + 2] {
-        lines_from[step].push((lanes[pair][neighbor] - lanes[pair][i + 1]).normalize_or_zero())
-      }
-    }
-  }
-
+fn pins(ground: Ground, strip: Strip, key: Key, numbers: Numbering) -> List<Html> {
   List.filled_by(strip.order.size, done => {
-    index = strip.order[done]
-    at = drawing.spot(ground, strip.steps[index].place)
-    dot = key.captions[caption(strip, strip.steps[index])].draw(at, 0.24 * font_size)
-    digits = "{done + 1}"
-    reach = vec2(0.55 * font_size + drawing.text_width(digits, font_size) / 2.0, 1.15 * font_size)
-    pin: Html = "{dot}{label(at + clearest_direction(lines_from[index]).times(reach), digits)}"
+    step = strip.steps[strip.order[done]]
+    at = drawing.spot(ground, step.place)
+    dot = key.captions[caption(strip, step)].draw(at, numbering.dot_radius * numbers.font_size)
+    pin: Html = "{dot}{label(numbers.pins[done], "{done + 1}")}"
     pin
   })
-}
-
-// Where a pin's number is clearest of its lines. A right angle is clear enough, and the earlier of
-// two choices wins a tie.
-fn clearest_direction(lines: [Spot]) -> Spot {
-  choices = [
-    (1.0, 0.0),
-    (-1.0, 0.0),
-    (0.0, -1.0),
-    (0.0, 1.0),
-    (0.9, -0.9),
-    (-0.9, -0.9),
-    (0.9, 0.9),
-    (-0.9, 0.9),
-  ]
-  var best = vec2(1.0, 0.0), least_crowding = F64.infinity()
-  for (x, y) in choices {
-    var crowding = 0.0
-    for line in lines {
-      crowding = max(crowding, line.dot(vec2(x, y).normalize_or_zero()))
-    }
-
-    if crowding < least_crowding - 0.01 {
-      best = vec2(x, y)
-      least_crowding = crowding
-    }
-  }
-
-  best
 }

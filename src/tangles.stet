@@ -1,7 +1,7 @@
 // Checks that threads, as they're drawn, cross where they were worked and meet nowhere else.
 // It errs on the safe side: curves that come too close to be told apart count as meeting.
 import ./curve { Curve }
-import ./drawing { Area, Spot }
+import ./drawing { Area, Spot, band_of }
 import ./weave { Level, Pass }
 
 // Two curves are halved this many times in all before they count as meeting.
@@ -101,10 +101,6 @@ fn any_meet(curves: [Curve]) -> Bool {
   }
 
   false
-}
-
-fn band_of(x: F64, width: F64) -> Int {
-  (x / width).floor().to_int() else panic("a curve is too far away")
 }
 
 // Whether they have any point in common, apart from one that's an end of both.
