@@ -103,14 +103,19 @@ fn Piece.crossed_by(self, other: Piece) -> F64? {
   if (before > 0.0) == (after > 0.0) { none } else { before / (before - after) }
 }
 
-fn Stroke.runs_through(self, at: Spot) -> Bool {
+fn Stroke.comes_within(self, distance: F64, at: Spot) -> Bool {
   for i in 1..@points.size {
     along = @points[i] - @points[i - 1]
     share = ((at - @points[i - 1]).dot(along) / along.length_squared()).clamp(0.0, 1.0)
-    if (@points[i - 1] + along * share - at).length() < 0.05 * @width { return true }
+    if (@points[i - 1] + along * share - at).length() < distance { return true }
   }
 
   false
+}
+
+// The thread whose color is seen at a point.
+pub fn thread_seen(svg: Str, sheet: Sheet, at: Spot) -> Int? {
+  strokes_in(svg, sheet).last_where(stroke => stroke.comes_within(stroke.width / 2.0, at))?.thread
 }
 
 // A place where the middle lines of two threads cross, or a thread crosses itself.
@@ -141,7 +146,7 @@ pub fn sightings(svg: Str, sheet: Sheet) -> List<List<Sighting>> {
         (one.crossed_by(other), other.crossed_by(one)) else continue
       at = one.start.mix(one.end, along_one)
       top = strokes.last_where(
-        stroke => [one.thread, other.thread].has(stroke.thread) and stroke.runs_through(at)
+        stroke => [one.thread, other.thread].has(stroke.thread) and stroke.comes_within(0.05 * stroke.width, at)
       ) else panic("nothing is painted at a crossing")
       for (piece, along, across) in [(one, along_one, other), (other, along_other, one)] {
         goes_right = (piece.end - piece.start).cross(across.end - across.start) > 0.0

@@ -3,6 +3,7 @@ import ./drawing { Spot }
 import ./ground { Spacing }
 import ./looking
 import ./moves { Move }
+import ./pillow
 import ./reading
 import ./samples
 import ./sheet
@@ -98,14 +99,17 @@ test "any moves at all can be drawn" (seed: u64, pairs: Width) {
   expect not svg.contains("nan") and not svg.contains("inf")
 }
 
+fn with_a_color_each(ground: Ground) -> Ground {
+  Ground {
+    ..ground,
+    colors: List.filled_by(2 * ground.pairs, thread => colors.Color.rgb(u32(thread))),
+  }
+}
+
 // Each thread has to pass the same threads as on the sheet, in the same order, on the same side and
 // at the same level, and no others.
 fn expect_same_as_sheet(plain: Ground) {
-  ground = Ground {
-    ..plain,
-    colors: List.filled_by(2 * plain.pairs, thread => colors.Color.rgb(u32(thread))),
-  }
-
+  ground = with_a_color_each(plain)
   strip = Strip(ground)
   traced = tracing.follow(strip)
   printed = reading.read_sheet(sheet.write(ground, strip, traced))
@@ -233,4 +237,26 @@ test "the preview agrees with the sheet where pairs go up the pillow" {
   }
 
   expect_same_as_sheet(Ground { ..sheared, pairs: each(2, 5), repeats: 1 })
+}
+
+test "a cross in a tight bend shows its upper thread" {
+  ground = with_a_color_each(samples.read("""
+    tile 5,4
+    grid 3,4
+    edge T
+    pairs 10
+    repeats 3
+    stitch a at 4,3 CTCR to 3,5 6,6
+    stitch b at 3,1 TC to 1,4 4,3
+    stitch c at 1,0 CTCTT to 3,1 1,2
+    stitch d at 1,2 TC to 1,4 -1,3
+    """))
+  strip = Strip(ground)
+  traced = tracing.follow(strip)
+  printed = reading.read_sheet(sheet.write(ground, strip, traced))
+
+  // The third pin has one cross, in which thread 3 goes over thread 8. Here they count from 0.
+  expect traced.crossings[2].last() == pillow.Crossing { swap: :middle, left: 2, right: 7 }
+  pin = drawing.spot(ground, strip.steps[strip.order[2]].place)
+  expect looking.thread_seen(draw(ground, strip, traced), printed, pin) == 2
 }
