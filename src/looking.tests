@@ -1,5 +1,5 @@
 // Follows the threads in a preview by eye, and holds what's seen against the printed sheet.
-import ./drawing { Spot }
+import ./drawing { Area, Spot }
 import ./reading { Sheet, attribute }
 
 // A thread passes another. Threads are numbered from 0.
@@ -70,7 +70,7 @@ pub fn flattened(points: [Spot], stops: [F64]) -> List<Spot> {
 const fine_stops = List.filled_by(100, i => 0.005 + 0.01 * F64(i))
 
 // An unbroken line of color.
-data Stroke { thread: Int, width: F64, points: List<Spot> }
+data Stroke { thread: Int, width: F64, points: List<Spot>, bounds: Area }
 
 // In the order that they're painted. Each thread needs a color of its own.
 fn strokes_in(svg: Str, sheet: Sheet) -> List<Stroke> {
@@ -82,11 +82,10 @@ fn strokes_in(svg: Str, sheet: Sheet) -> List<Stroke> {
     path = attribute(tag, "d")
     for part in path.split('M') {
       if part.is_empty() { continue }
-      strokes.push(Stroke {
-        thread,
-        width: reading.measure(tag, "stroke-width"),
-        points: flattened(points_in(part), fine_stops),
-      })
+      points = flattened(points_in(part), fine_stops)
+      var bounds = Area.at(points[0])
+      for point in points { bounds = bounds.joined(Area.at(point)) }
+      strokes.push(Stroke { thread, width: reading.measure(tag, "stroke-width"), points, bounds })
     }
   }
 
@@ -103,26 +102,31 @@ fn Piece.crossed_by(self, other: Piece) -> F64? {
   if (before > 0.0) == (after > 0.0) { none } else { before / (before - after) }
 }
 
-fn Stroke.comes_within(self, distance: F64, at: Spot) -> Bool {
+fn Stroke.covers(self, at: Spot) -> Bool {
+  if not @bounds.grown(@width).touches(Area.at(at)) { return false }
   for i in 1..@points.size {
     along = @points[i] - @points[i - 1]
     share = ((at - @points[i - 1]).dot(along) / along.length_squared()).clamp(0.0, 1.0)
-    if (@points[i - 1] + along * share - at).length() < distance { return true }
+    if (@points[i - 1] + along * share - at).length() < @width / 2.0 { return true }
   }
 
   false
 }
 
 // The thread whose color is seen at a point.
-pub fn thread_seen(svg: Str, sheet: Sheet, at: Spot) -> Int? {
-  strokes_in(svg, sheet).last_where(stroke => stroke.comes_within(stroke.width / 2.0, at))?.thread
+pub fn thread_seen(svg: Str, sheet: Sheet, at: Spot) -> Int {
+  top_thread(strokes_in(svg, sheet), at)
+}
+
+fn top_thread(strokes: [Stroke], at: Spot) -> Int {
+  (strokes.last_where(stroke => stroke.covers(at)) else panic("nothing is painted there")).thread
 }
 
 // A place where the middle lines of two threads cross, or a thread crosses itself.
 pub data Sighting { at: Spot, distance: F64, meeting: Meeting }
 
-// What each thread passes in the picture, from its start to its end. Where two cross, the one on
-// top is the last that's painted through that point.
+// What each thread passes in the picture, from its start to its end. Where two cross, a thread is
+// over only if its color is seen there, with all the threads painted at their full width.
 pub fn sightings(svg: Str, sheet: Sheet) -> List<List<Sighting>> {
   strokes = strokes_in(svg, sheet)
   var pieces = List<Piece>()
@@ -145,12 +149,10 @@ pub fn sightings(svg: Str, sheet: Sheet) -> List<List<Sighting>> {
       (some(along_one), some(along_other)) =
         (one.crossed_by(other), other.crossed_by(one)) else continue
       at = one.start.mix(one.end, along_one)
-      top = strokes.last_where(
-        stroke => [one.thread, other.thread].has(stroke.thread) and stroke.comes_within(0.05 * stroke.width, at)
-      ) else panic("nothing is painted at a crossing")
+      top = top_thread(strokes, at)
       for (piece, along, across) in [(one, along_one, other), (other, along_other, one)] {
         goes_right = (piece.end - piece.start).cross(across.end - across.start) > 0.0
-        meeting = Meeting { other: across.thread, is_over: top.thread == piece.thread, goes_right }
+        meeting = Meeting { other: across.thread, is_over: top == piece.thread, goes_right }
         seen[piece.thread].push(Sighting { at, distance: F64(piece.index) + along, meeting })
       }
     }

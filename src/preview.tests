@@ -208,6 +208,13 @@ test "the preview agrees with the sheet whatever the moves and the grid are" (
   })
 }
 
+// A crowded crossing is rare, so this tries many meshes on every run.
+test "the preview agrees with the sheet wherever the pins are" {
+  set_time_limit(120s)
+  ground = samples.distorted(u64(each(0..200)))
+  expect_same_as_sheet(Ground { ..ground, pairs: 4, repeats: 1 })
+}
+
 test "a pair that swings wide of its pins stays on the page" {
   expect_same_as_sheet(Ground {
     ..samples.reworked(0),
