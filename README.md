@@ -11,8 +11,9 @@ It prints the working order and where each thread ends, and saves two pictures i
 
 - **pins.svg** is the pattern to prick, at life size, with the pins numbered in working order.
 - **preview.svg** shows each thread in its color, passing over and under the others. The threads
-  settle as if they were pulled taut. If that would make them cross anywhere that they aren't worked,
-  as long plaits can, the whole strip is drawn as a diagram instead, with a straight braid at each pin.
+  settle as if they were pulled taut, and are drawn thinner if they'd hide a crossing. If that isn't
+  enough, or they'd cross anywhere that they aren't worked, as long plaits can, the whole strip is
+  drawn as a diagram instead, with a straight braid at each pin.
 
 grounds/ has five grounds to start from. The exit code is 1 if the ground is refused, 2 for a wrong
 option or a file that can't be read, and 3 if the output can't be written.
@@ -82,8 +83,9 @@ Checked on every run:
 - Neighboring pairs come to the stitches that they share in the same order. The first two proofs rest
   on this check, and the program panics if it fails. No ground is known to fail it.
 - The middle lines of the preview's threads meet only at the crossings that were laid out, and do
-  cross there. If no layout passes, the ground is refused. The check itself is only tested. It
-  ignores the threads' thickness, so in a tight bend one thread can partly hide another.
+  cross there. No other thread is painted over the upper one at the middle of a crossing. If no layout
+  passes, the ground is refused. The check itself is only tested. Between crossings, one thread can
+  still partly hide another.
 
 Only tested:
 

@@ -7,7 +7,7 @@ import ./diagram
 import ./drawing { Area, coordinates, label, number }
 import ./ground { Ground }
 import ./strip { Strip }
-import ./tangles { Thread, is_tangled }
+import ./tangles { Thread, hides_a_crossing, is_tangled }
 import ./tracing { Tracing }
 import ./weave { Pass }
 
@@ -43,19 +43,32 @@ fn Layout.new(laid: [List<Pass>], thickness: F64) -> Layout {
   Layout { threads, thickness, places }
 }
 
-// Threads that have settled look most like lace, but crowded ones can settle across each other.
-// Then they're drawn as a diagram, at the largest scale that keeps them apart.
+fn Layout.outline_width(self) -> F64 { 1.4 * @thickness }
+
+fn Layout.shows_each_crossing(self) -> Bool {
+  not hides_a_crossing(@threads, @outline_width() / 2.0)
+}
+
+// Threads that have settled look most like lace. Crowded ones may have to be thinner, and can even
+// settle across each other. Then they're drawn as a diagram, at the largest scale that keeps them
+// apart.
 fn lay_out(ground: Ground, strip: Strip, tracing: Tracing) -> Layout {
-  claim if succeeds { not is_tangled(result.threads) }
+  claim if succeeds {
+    not is_tangled(result.threads) and result.shows_each_crossing()
+  }
 
   laid = weave.lay_threads(ground, strip, tracing)
-  settled = Layout(laid, thickness_for(ground, laid))
-  if not is_tangled(settled.threads) { return settled }
+  thickness = thickness_for(ground, laid)
+  for share in [1.0, 0.8, 0.6, 0.4] {
+    settled = Layout(laid, share * thickness)
+    if is_tangled(settled.threads) { break }
+    if settled.shows_each_crossing() { return settled }
+  }
 
   var scale = diagram.Scale(ground)
   for _ in 0..most_scales {
     ruled = Layout(diagram.lay_threads(ground, strip, tracing, scale), 0.45 * scale.pitch)
-    if not is_tangled(ruled.threads) { return ruled }
+    if not is_tangled(ruled.threads) and ruled.shows_each_crossing() { return ruled }
     scale = scale.finer()
   }
 
@@ -84,7 +97,7 @@ pub fn draw(ground: Ground, strip: Strip, tracing: Tracing) -> Text {
   page = Area { low: title_at, high: vec2(right, area.high.y) }.grown(2.0 * font_size)
   body: Html = """
     <g font-size='{number(font_size, places)}' fill='{caption_ink}'>{label(title_at, ground.name)}</g>
-    <g fill='none' stroke='{outline}' stroke-width='{number(1.4 * thickness, places)}' stroke-linejoin='round'>
+    <g fill='none' stroke='{outline}' stroke-width='{number(layout.outline_width(), places)}' stroke-linejoin='round'>
     {wholes}{bridges}</g>
 
     """
@@ -120,14 +133,6 @@ fn path(curves: [Curve], places: Size) -> Text {
   data
 }
 
-// The parts of a thread that pass over another, which are drawn again on top of all the threads.
 fn bridge_path(thread: Thread, places: Size) -> Text {
-  var data = ""
-  for i, pass in thread.passes {
-    if pass.level == :over {
-      data.add(path([thread.curves[i - 1].halves().1, thread.curves[i].halves().0], places))
-    }
-  }
-
-  data
+  thread.bridges().map(bridge => path([bridge.coming, bridge.going], places)).join("")
 }

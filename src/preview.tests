@@ -165,11 +165,25 @@ fn settles_cleanly(ground: Ground) -> Bool {
   not is_tangled(Layout(laid, thickness_for(ground, laid)).threads)
 }
 
+// Settled threads go straight from one crossing to the next.
+fn is_diagram(ground: Ground) -> Bool {
+  strip = Strip(ground)
+  layout = lay_out(ground, strip, tracing.follow(strip))
+  layout.threads.any(thread => thread.passes.any(pass => pass.level == :bend))
+}
+
 // Otherwise the diagram would hide a fault in the settling.
 test "the grounds that come with the program need no diagram" {
   set_time_limit(120s)
   all = samples.all()
-  expect settles_cleanly(Ground { ..all[each(0..all.size)], pairs: each(2, 7), repeats: 2 })
+  ground = Ground { ..all[each(0..all.size)], pairs: each(2, 7), repeats: 2 }
+  expect settles_cleanly(ground) and not is_diagram(ground)
+}
+
+test "a crowded crossing only makes the threads thinner, where that's enough" {
+  ground = rose_of("CTT")
+  expect not is_diagram(ground)
+  expect_same_as_sheet(ground)
 }
 
 // Left to settle, the first of these has 144 crossings that aren't worked.

@@ -1,4 +1,5 @@
-// Checks that threads, as they're drawn, cross where they were worked and meet nowhere else.
+// Checks that threads, as they're drawn, cross where they were worked and meet nowhere else, and
+// that each crossing can be seen.
 // It errs on the safe side: curves that come too close to be told apart count as meeting.
 import ./curve { Curve }
 import ./drawing { Area, Spot, band_of }
@@ -9,6 +10,36 @@ const most_halvings = 20
 
 // A thread as it's drawn, with a curve from each pass to the next.
 pub data Thread { passes: List<Pass>, curves: List<Curve> }
+
+// The part of a thread that passes over another, which is drawn again on top of all the threads.
+// Its two curves join at the crossing.
+pub data Bridge { coming: Curve, going: Curve }
+
+pub fn Thread.bridges(self) -> List<Bridge> {
+  var bridges = List<Bridge>()
+  for i, pass in @passes {
+    if pass.level == :over {
+      bridges.push(Bridge { coming: @curves[i - 1].halves().1, going: @curves[i].halves().0 })
+    }
+  }
+
+  bridges
+}
+
+fn Bridge.bounds(self) -> Area { @coming.bounds().joined(@going.bounds()) }
+
+fn Bridge.covers(self, other: Bridge, radius: F64) -> Bool {
+  [@coming, @going].any(part => comes_within(part, radius, other.going.start, most_halvings))
+}
+
+fn comes_within(whole: Curve, radius: F64, point: Spot, halvings: Int) -> Bool {
+  bounds = whole.bounds()
+  if (point.max(bounds.low).min(bounds.high) - point).length() > radius { return false }
+  if halvings == 0 or (whole.start - point).length() <= radius { return true }
+  (first, second) = whole.halves()
+  comes_within(first, radius, point, halvings - 1)
+    or comes_within(second, radius, point, halvings - 1)
+}
 
 pub fn is_tangled(threads: [Thread]) -> Bool {
   curves = threads.flat_map(thread => copy thread.curves)
@@ -72,11 +103,32 @@ fn meets_itself(whole: Curve, halvings: Int) -> Bool {
   meets_itself(first, halvings - 1) or meets_itself(second, halvings - 1) or meet(first, second)
 }
 
+// Whether the middle of a crossing is within `radius` of a bridge, other than its upper thread's.
+// Bridges are painted last, so nothing else can cover it.
+pub fn hides_a_crossing(threads: [Thread], radius: F64) -> Bool {
+  var owners = List<Size>(), bridges = List<Bridge>()
+  for index, thread in threads {
+    for bridge in thread.bridges() {
+      owners.push(index)
+      bridges.push(bridge)
+    }
+  }
+
+  any_touching(bridges.map(bridge => bridge.bounds().grown(radius)), (a, b) => {
+    owners[a] != owners[b]
+      and (bridges[a].covers(bridges[b], radius) or bridges[b].covers(bridges[a], radius))
+  })
+}
+
+fn any_meet(curves: [Curve]) -> Bool {
+  any_touching(curves.map(one => one.bounds()), (a, b) => meet(curves[a], curves[b]))
+}
+
 data Listed { index: Size, bounds: Area }
 
-// Sorts the curves into upright bands, and goes down each, so that only those nearby are compared.
-fn any_meet(curves: [Curve]) -> Bool {
-  bounds = curves.map(one => one.bounds())
+// Whether the test holds for the positions of any two areas that touch. It sorts them into upright
+// bands, and goes down each, so that only those nearby are compared.
+fn any_touching(bounds: [Area], test: fn(Size, Size) -> Bool) -> Bool {
   width =
     2.0 * bounds.sum(area => area.high.x - area.low.x + area.high.y - area.low.y) / F64(bounds.size)
   var bands = Map<Int, List<Listed>>()
@@ -91,11 +143,7 @@ fn any_meet(curves: [Curve]) -> Bool {
     for i, one in band {
       for other in band[i + 1..] {
         if other.bounds.low.y > one.bounds.high.y { break }
-        if other.bounds.low.x > one.bounds.high.x or other.bounds.high.x < one.bounds.low.x {
-          continue
-        }
-
-        if meet(curves[one.index], curves[other.index]) { return true }
+        if one.bounds.touches(other.bounds) and test(one.index, other.index) { return true }
       }
     }
   }

@@ -73,3 +73,15 @@ test "a thread that loops between two passes is tangled" {
   expect is_tangled([Thread { passes, curves: [part] }])
   expect not is_tangled([Thread { passes, curves: [bent([0, 0, 1, 5, 2, 5, 3, 0])] }])
 }
+
+test "a crossing is hidden by a bridge within the radius, unless that's its upper thread's" {
+  crossing: List<Thread> = [slanted(0.0, 1.0, :over, true), slanted(0.0, -1.0, :under, false)]
+  expect not hides_a_crossing(crossing, 0.5)
+
+  // This bridge runs alongside, 0.42 from the crossing.
+  crowded = crossing + [slanted(0.6, 1.0, :over, true)]
+  expect hides_a_crossing(crowded, 0.45) and hides_a_crossing(crowded.reversed(), 0.45)
+  expect not hides_a_crossing(crowded, 0.39)
+  expect not hides_a_crossing(crossing + [slanted(0.6, 1.0, :under, true)], 0.45)
+  expect not hides_a_crossing([], 0.5)
+}
