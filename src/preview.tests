@@ -238,6 +238,10 @@ test "a pair that swings wide of its pins stays on the page" {
   })
 }
 
+test "threads that are far finer than a thousandth of a millimeter stay on the page" {
+  expect_same_as_sheet(Ground { ..samples.distorted(68), pairs: 4, repeats: 1 })
+}
+
 test "threads that pass within a hair of each other don't cross" {
   set_time_limit(120s)
   expect_same_as_sheet(Ground {
