@@ -73,8 +73,8 @@ pub fn coordinates(point: Spot, places: Size = 3) -> Text {
   "{number(point.x, places)},{number(point.y, places)}"
 }
 
-pub fn label(at: Spot, words: Str) -> Html {
-  "<text x='{number(at.x)}' y='{number(at.y)}' dy='0.35em'>{words}</text>\n"
+pub fn label(at: Spot, words: Str, places: Size = 3) -> Html {
+  "<text x='{number(at.x, places)}' y='{number(at.y, places)}' dy='0.35em'>{words}</text>\n"
 }
 
 // About how wide a line of text is, erring on the wide side.
@@ -82,11 +82,19 @@ pub fn text_width(words: Str, font_size: F64) -> F64 {
   0.62 * font_size * F64(unicode.display_width(words))
 }
 
-// A whole SVG file, which prints `zoom` times as large as life.
-pub fn document(title: Str, page: Area, zoom: F64, background: Str, body: Html) -> Text {
-  (x, y) = (number(page.low.x), number(page.low.y))
+// A whole SVG file, which prints `zoom` times as large as life. The page needs as many decimal
+// places as what's drawn on it.
+pub fn document(
+  title: Str,
+  page: Area,
+  zoom: F64,
+  background: Str,
+  body: Html,
+  places: Size = 3,
+) -> Text {
+  (x, y) = (number(page.low.x, places), number(page.low.y, places))
   size = page.high - page.low
-  (width, height) = (number(size.x), number(size.y))
+  (width, height) = (number(size.x, places), number(size.y, places))
   svg: Html = """
     <svg xmlns='http://www.w3.org/2000/svg' width='{number(zoom * size.x)}mm' height='{number(zoom * size.y)}mm' viewBox='{x} {y} {width} {height}' font-family='sans-serif'>
     <title>{title}</title>

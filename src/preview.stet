@@ -96,12 +96,19 @@ pub fn draw(ground: Ground, strip: Strip, tracing: Tracing) -> Text {
   right = max(area.high.x, area.low.x + drawing.text_width(ground.name, font_size))
   page = Area { low: title_at, high: vec2(right, area.high.y) }.grown(2.0 * font_size)
   body: Html = """
-    <g font-size='{number(font_size, places)}' fill='{caption_ink}'>{label(title_at, ground.name)}</g>
+    <g font-size='{number(font_size, places)}' fill='{caption_ink}'>{label(title_at, ground.name, places)}</g>
     <g fill='none' stroke='{outline}' stroke-width='{number(layout.outline_width(), places)}' stroke-linejoin='round'>
     {wholes}{bridges}</g>
 
     """
-  drawing.document("{ground.name}: threads", page, shown_thickness / thickness, background, body)
+  drawing.document(
+    "{ground.name}: threads",
+    page,
+    shown_thickness / thickness,
+    background,
+    body,
+    places,
+  )
 }
 
 // Thin enough to leave gaps between most crossings, but never too thin to see.
