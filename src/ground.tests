@@ -63,14 +63,16 @@ fn stitch_refusal(line: Str) -> Text {
 }
 
 test stitch_refusal {
-  "b at 1,1 CT to -1,3 3,-1"   => "accepted"
-  "b 1,1 CT 0,2 2,2"           => "expected: stitch NAME at X,Y MOVES to X,Y X,Y"
-  "b at 1,1 CT to 0,2"         => "stitch b sends out 1 pair, and a stitch sends out two"
-  "b at 1,1 CT to 0,2 1,2 2,2" => "stitch b sends out 3 pairs, and a stitch sends out two"
-  "b at 1,1 CX to 0,2 2,2"     => "CX should be made of C, T, L and R, with at most one p"
-  "a at 1,1 CT to 0,2 2,2"     => "there's already a stitch a"
-  "b at 0,0 CT to 0,2 2,2"     => "stitch a is already at 0,0"
-  "b at 2,1 CT to 0,2 2,2"     => "2,1 is outside the tile, which runs from 0,0 to 1,1"
-  "b at 1,-1 CT to 0,0 2,0"    => "1,-1 is outside the tile, which runs from 0,0 to 1,1"
-  "b at 1,1 CT to 0,2 4,2"     => "4,2 is more than a tile away, so use a larger tile"
+  "b at 1,1 CT to -1,3 3,-1"      => "accepted"
+  "b 1,1 CT 0,2 2,2"              => "expected: stitch NAME at X,Y MOVES to X,Y X,Y"
+  "b at 1,1 CT to 0,2"            => "stitch b sends out 1 pair, and a stitch sends out two"
+  "b at 1,1 CT to 0,2 1,2 2,2"    => "stitch b sends out 3 pairs, and a stitch sends out two"
+  "b at 1,1 CT to 0,2 2,2 # foot" => "expected: stitch NAME at X,Y MOVES to X,Y X,Y"
+  "b at 1,1 CT to 0, 2 2, 2"      => "expected: stitch NAME at X,Y MOVES to X,Y X,Y"
+  "b at 1,1 CX to 0,2 2,2"        => "CX should be made of C, T, L and R, with at most one p"
+  "a at 1,1 CT to 0,2 2,2"        => "there's already a stitch a"
+  "b at 0,0 CT to 0,2 2,2"        => "stitch a is already at 0,0"
+  "b at 2,1 CT to 0,2 2,2"        => "2,1 is outside the tile, which runs from 0,0 to 1,1"
+  "b at 1,-1 CT to 0,0 2,0"       => "1,-1 is outside the tile, which runs from 0,0 to 1,1"
+  "b at 1,1 CT to 0,2 4,2"        => "4,2 is more than a tile away, so use a larger tile"
 }
