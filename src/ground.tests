@@ -76,3 +76,21 @@ test stitch_refusal {
   "b at 1,-1 CT to 0,0 2,0"       => "1,-1 is outside the tile, which runs from 0,0 to 1,1"
   "b at 1,1 CT to 0,2 4,2"        => "4,2 is more than a tile away, so use a larger tile"
 }
+
+table Word   | text: Str {
+  place      | "0,2"
+  half_place | "0,"
+  number     | "2"
+  hash       | "#"
+  remark     | "foot"
+}
+
+test "a stitch is only said to send out as many pairs as it has places" (words: List<Word>) {
+  reason = stitch_refusal("b at 1,1 CT to {words.map(word => word.text).join(" ")}")
+  places = words.count(word => word == :place)
+  if reason.starts_with("stitch b sends out") {
+    expect reason.starts_with("stitch b sends out {places} pair") and places != 2
+  }
+
+  expect (reason == "accepted") == (words == [Word.place, :place])
+}
