@@ -155,7 +155,8 @@ fn Draft.add_stitch(edit self, take stitch: Stitch) {
 
 fn parse_stitch(words: [Str]) -> Stitch {
   if words is ["stitch", name, "at", _, _, "to", ..] and words.size != 8 {
-    sent = (words.size - 6).with_noun("pair", "pairs")
+    targets = words[6..].map(word => parse_point(word)) catch _ { fail expected("stitch") }
+    sent = targets.size.with_noun("pair", "pairs")
     fail Mistake { message: "stitch {name} sends out {sent}, and a stitch sends out two" }
   }
 
