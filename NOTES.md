@@ -8,6 +8,16 @@
 - **What if the preview can't be drawn truly?** Rule 7 has no exception, so here the ground is
   refused, though its sheet and pattern could be made. That has only been seen on grids with one
   spacing over 100,000 times the other.
+- **How should the pattern tell many kinds of stitch apart?** Here it's by ink alone. With 22 different
+  sequences of moves in a tile, two inks look alike, and past 366 they repeat, which breaks rule 7.
+  The sheet is still right. A letter or a shape at each pin would do it, but would crowd the pattern.
+- **How large may the preview's page be?** Here a thread is always shown 1.1 mm thick, so a diagram
+  can be meters wide: 1.5 m for the rose ground with ten CTs at each pin. It could be fitted to a page
+  instead, with threads too fine to see until it's enlarged.
+- **Should a huge strip be refused?** Here it isn't. 100,000 pins take 760 MB, so a mistyped
+  `--repeats` can use up the memory.
+- **Should the two pictures be replaced together?** Here each replaces the old one whole. If the second
+  can't be saved, the command says so and exits with 3, but leaves a new pattern beside an old preview.
 
 ## Rules that must always hold
 1. Every stitch takes exactly two pairs in and sends two out.
@@ -32,4 +42,3 @@
 - Whole numbers go up to 1,000,000, and the grid is at least 0.1 mm. There's no other limit on a
   strip's size. It takes about 0.1 ms and 8 KB of memory for each pin.
 - Nothing is saved for a ground that's refused, and a picture never overwrites the ground's file.
-- Each picture replaces the old one whole, but the two aren't replaced together.

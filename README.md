@@ -22,7 +22,7 @@ option or a file that can't be read, and 3 if the output can't be written.
 
 Draw one tile of the mesh on graph paper. Columns count to the right and rows count down, from 0,0.
 
-    # A line that begins with # is a comment.
+    # A comment takes a whole line, which begins with #.
     name Torchon ground
     tile 2,2
     stitch a at 0,0 CTpCT to -1,1 1,1
@@ -67,13 +67,13 @@ Proved:
 - Every stitch takes exactly two pairs in and sends two out, in the tile and in the strip. A stitch
   is on the way of the two neighboring pairs that it names, once each, and of no other. A turn is on
   the way of one outermost pair.
-- Each pair goes from pin to pin as the file sends it, for as many tiles as were asked for. Each
-  stitch has the moves that the file gives for its place.
+- Each pair goes from pin to pin only by ways that the file gives, for as many tiles as were asked
+  for. Each stitch has the moves that the file gives for its place.
 - The working order has each of the strip's pins once, and none comes before a pin that one of its
   pairs comes from.
 - A ground in which stitches wait for each other in a circle is never accepted, however large the
   circle is, and even if it's outside the strip.
-- Working a stitch moves the threads just as its crosses and twists say, and moves no others.
+- Working a stitch swaps the threads just as its crosses and twists say, and moves no others.
 - Each thread ends where it would if every pin were worked in order, with its own pairs and moves.
   The same threads that start the strip reach its end, each once.
 - Nothing is saved until the ground has been accepted and its preview has been drawn.
@@ -92,8 +92,12 @@ Only tested:
 - That good grounds are accepted, and that a circle which is reported is real. The tests try
   thousands of small meshes, and the five grounds with their pins nudged at random.
 - That no two pins share a place, so that a pair only turns where its partner is beyond the edge.
+- That a stitch's two pairs leave by different ways, the left pair by the left one, and which thread
+  is on top in a cross or a twist.
 - Reading the file, giving the right reason for a refusal, and writing the sheet.
 - That the pictures show the same lace as the sheet. The tests read all three back from their text,
   for the five grounds, and for their meshes with random moves. In the pattern they compare each
   pin's number, its moves in the key, each pair's number and line, and the ruler. In the preview,
   each thread has to pass the same threads as on the sheet, in order, over or under, and no others.
+- That each number in the pattern is nearest to its own pin or pair, and touches no other. This and
+  the preview are also tried with the pins moved about, on grids of many shapes.
