@@ -1,19 +1,9 @@
 # Notes
 
 ## Open questions
-- **What is a turning edge?** The spec doesn't say. Here the outermost pair is twisted, goes round a
-  pin and comes back in. A turn has one pair, so it isn't counted as a stitch. There's no footside
-  with an edge pair of its own.
-- **Does every stitch have a pin?** The spec orders "pins" and "stitches" alike, so here it does.
-- **What if the preview can't be drawn truly?** Rule 7 has no exception, so here the ground is
-  refused, though its sheet and pattern could be made. That has only been seen on grids with one
-  spacing over 100,000 times the other.
 - **How should the pattern tell many kinds of stitch apart?** Here it's by ink alone. With 22 different
   sequences of moves in a tile, two inks look alike, and past 366 they repeat, which breaks rule 7.
   The sheet is still right. A letter or a shape at each pin would do it, but would crowd the pattern.
-- **How large may the preview's page be?** Here a thread is always shown 1.1 mm thick, so a diagram
-  can be meters wide: 1.5 m for the rose ground with ten CTs at each pin. It could be fitted to a page
-  instead, with threads too fine to see until it's enlarged.
 - **Should a huge strip be refused?** Here it isn't. 100,000 pins take 760 MB, so a mistyped
   `--repeats` can use up the memory.
 - **Should the two pictures be replaced together?** Here each replaces the old one whole. If the second
@@ -29,6 +19,11 @@
 7. The pictures show the same lace as the working order.
 
 ## Other rules
+- A turn is the outermost pair alone: it's twisted, goes round a pin and comes back in. It isn't
+  counted as a stitch, and there's no footside with an edge pair of its own.
+- Every stitch has a pin.
+- A ground whose preview can't be drawn truly is refused, though its sheet and pattern could be made.
+- The preview shows threads 1.1 mm thick, however large its page gets.
 - The work goes in diagonal rows: each pin of the leftmost pair in turn, after all that it waits for.
 - Pins, pairs and threads are numbered from 1, and pairs and threads from the left. A pair's number
   is its position on the pillow, and a thread's is the position where it started.

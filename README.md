@@ -13,7 +13,8 @@ It prints the working order and where each thread ends, and saves two pictures i
 - **preview.svg** shows each thread in its color, passing over and under the others. The threads
   settle as if they were pulled taut, and are drawn thinner if they'd hide a crossing. If that isn't
   enough, or they'd cross anywhere that they aren't worked, as long plaits can, the whole strip is
-  drawn as a diagram instead, with a straight braid at each pin.
+  drawn as a diagram instead, with a straight braid at each pin. The preview is enlarged, for viewing
+  on a screen: its threads are always 1.1 mm thick, so its page can be meters wide.
 
 grounds/ has five grounds to start from. The exit code is 1 if the ground is refused, 2 for a wrong
 option or a file that can't be read, and 3 if the output can't be written.
