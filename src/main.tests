@@ -1,5 +1,7 @@
 // These tests run the real main on a simulated machine.
-import server/scenarios { CommandResult, read_file, run_command, start_command, write_file }
+import server/scenarios {
+  CommandResult, main_host, read_file, run_command, start_command, write_file,
+}
 
 const torchon: Str = embed "../grounds/torchon.lace"
 
@@ -90,6 +92,16 @@ test "a ground whose threads can't be drawn apart is refused" with scenarios {
       "lace: flat: the pins are too crowded to draw the threads apart, so space them more evenly\n"
     expect run_command("flat out --pairs 3 --repeats 1") == CommandResult { exit_code: 1, stderr }
     expect read_file("out/pins.svg") is none
+  })
+}
+
+test "a strip with one pin too many is refused" with scenarios {
+  with_tool(() => {
+    outcome = run_command("torchon out --pairs 10 --repeats 9091")
+    expect outcome.exit_code == 1 and outcome.stdout == ""
+    expect outcome.stderr
+      == "lace: torchon: the strip would have 100,001 pins, and the most is 100,000\n"
+    expect not main_host().edit_disk(disk => disk.is_folder("out"))
   })
 }
 
