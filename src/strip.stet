@@ -5,6 +5,8 @@ import ./mesh { Flaw, Mesh, Visit }
 import ./moves { Move }
 import ./order { Feed }
 
+const most_pins = 100_000
+
 // A stitch is given by its position in the tile's list. At a turn, an outermost pair goes round the
 // pin alone, where the mesh would have had it meet a pair that isn't in the strip.
 pub type Work = stitch(Size) | turn
@@ -45,6 +47,8 @@ pub type Strip {
   // names.
   claim every step in @steps { fits(step, @lanes.size) }
   claim every pair, lane in @lanes { is_route_of(lane.steps, @steps, pair) }
+  // No strip is large enough to use up the memory.
+  claim @steps.size <= most_pins
   // No pair hangs idle.
   claim @lanes.size >= 2, every lane in @lanes { lane.steps.size > 0 }
   // Every pin is worked. The order is no longer than that needs, so none is worked twice.
