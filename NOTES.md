@@ -4,8 +4,6 @@
 - **How should the pattern tell many kinds of stitch apart?** Here it's by ink alone. With 22 different
   sequences of moves in a tile, two inks look alike, and past 366 they repeat, which breaks rule 7.
   The sheet is still right. A letter or a shape at each pin would do it, but would crowd the pattern.
-- **Should a huge strip be refused?** Here it isn't. 100,000 pins take 760 MB, so a mistyped
-  `--repeats` can use up the memory.
 - **Should the two pictures be replaced together?** Here each replaces the old one whole. If the second
   can't be saved, the command says so and exits with 3, but leaves a new pattern beside an old preview.
 
@@ -17,6 +15,7 @@
 5. A cross swaps the middle two threads, a twist swaps the two of a pair, and nothing else moves.
 6. The strip is my mesh, repeated: each pair goes where I sent it, and only turns at the edges.
 7. The pictures show the same lace as the working order.
+8. A strip is refused for its size exactly when it would have more than 100,000 pins.
 
 ## Other rules
 - A turn is the outermost pair alone: it's twisted, goes round a pin and comes back in. It isn't
@@ -34,6 +33,7 @@
 - Two pairs can't run side by side between the same two stitches. Write a plait as one long stitch.
 - Inputs and outputs can't alternate round a stitch. Such a mesh also has a circle, which is what's
   reported unless it spans more than three tiles.
-- Whole numbers go up to 1,000,000, and the grid is at least 0.1 mm. There's no other limit on a
-  strip's size. It takes about 0.1 ms and 8 KB of memory for each pin.
+- Whole numbers go up to 1,000,000, and the grid is at least 0.1 mm.
+- A strip takes about 0.1 ms and 8 KB of memory for each pin. Refusing one of the sample grounds for
+  its size takes under a second and 100 MB, whatever size is asked for.
 - Nothing is saved for a ground that's refused, and a picture never overwrites the ground's file.

@@ -58,6 +58,10 @@ A ground is refused, with the reason, if a pair arrives at no stitch, a stitch d
 pairs and send out two, stitches wait for each other in a circle, pairs meet outside a stitch, the
 pairs drift sideways, the mesh falls apart into ribbons, or its threads can't be drawn apart.
 
+A strip may have up to 100,000 pins, counting stitches and turns, at the size that it has after the
+options override the file. A larger one is refused with its count. A mistake in the file or a flaw in
+the mesh is reported first.
+
 ## What's proved, and what's only tested
 
 The proofs start from the ground as it has been read, and end at the strip and its threads, before
@@ -83,6 +87,8 @@ Checked on every run:
 
 - Neighboring pairs come to the stitches that they share in the same order. The first two proofs rest
   on this check, and the program panics if it fails. No ground is known to fail it.
+- A strip has just as many pins as were counted before it was made, or the program panics. So none has
+  more than 100,000.
 - The middle lines of the preview's threads meet only at the crossings that were laid out, and do
   cross there. No other thread is painted over the upper one at the middle of a crossing. If no layout
   passes, the ground is refused. The check itself is only tested. Between crossings, one thread can
@@ -92,6 +98,7 @@ Only tested:
 
 - That good grounds are accepted, and that a circle which is reported is real. The tests try
   thousands of small meshes, and the five grounds with their pins nudged at random.
+- That a strip which is refused for its size would really have the count that's given.
 - That no two pins share a place, so that a pair only turns where its partner is beyond the edge.
 - That a stitch's two pairs leave by different ways, the left pair by the left one, and which thread
   is on top in a cross or a twist.

@@ -4,6 +4,7 @@ import server/scenarios {
 }
 
 const torchon: Str = embed "../grounds/torchon.lace"
+const rose: Str = embed "../grounds/rose.lace"
 
 fn with_tool(scene: fn()) {
   scenarios.run(main, autostart: false, files: [("torchon", torchon)], scene)
@@ -102,6 +103,48 @@ test "a strip with one pin too many is refused" with scenarios {
     expect outcome.stderr
       == "lace: torchon: the strip would have 100,001 pins, and the most is 100,000\n"
     expect not main_host().edit_disk(disk => disk.is_folder("out"))
+  })
+}
+
+test "the size that counts is the one after the options override the file" with scenarios {
+  (options, pins) = each(
+    ("", "100,012"),
+    ("--repeats 1000000", "44,000,000"),
+    ("--pairs 1000000 --repeats 1", "3,000,002"),
+  )
+  with_tool(() => {
+    write_file("long", rose.replace("repeats 4", "repeats 2273"))
+    stderr = "lace: long: the strip would have {pins} pins, and the most is 100,000\n"
+    expect run_command("long out {options}") == CommandResult { exit_code: 1, stderr }
+  })
+}
+
+test "options can make a huge strip of a small one, or a small of a huge" with scenarios {
+  with_tool(() => {
+    stderr = "lace: torchon: the strip would have 1,000,001,000,000 pins, and the most is 100,000\n"
+    expect run_command("torchon out --pairs 1000000 --repeats 1000000")
+      == CommandResult { exit_code: 1, stderr }
+
+    huge = torchon.replace("pairs 12", "pairs 1000000").replace("repeats 8", "repeats 1000000")
+    write_file("huge", huge)
+    outcome = run_command("huge out --pairs 3 --repeats 1")
+    expect outcome.exit_code == 0 and outcome == run_command("torchon out --pairs 3 --repeats 1")
+  })
+}
+
+test "a mistake or a flaw is reported before the size" with scenarios {
+  circle = """
+    tile 2,2
+    stitch a at 0,0 CT to 1,0 -1,0
+    stitch b at 1,0 CT to 1,1 1,-1
+    stitch c at 1,1 CT to 0,1 2,1
+    stitch d at 0,1 CT to 0,0 0,2
+    """
+  (text, reason) = each((circle, "circular"), ("{torchon}grid", "expected: grid"))
+  with_tool(() => {
+    write_file("bad", text)
+    outcome = run_command("bad out --pairs 1000000 --repeats 1000000")
+    expect outcome.exit_code == 1 and outcome.stdout == "" and outcome.stderr.contains(reason)
   })
 }
 

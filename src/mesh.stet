@@ -319,8 +319,8 @@ fn Mesh.one_repeat(self, start: Visit, edit seen: Set<(Size, Side)>) -> List<Vis
   lane
 }
 
-// Numbers the lanes, from the first stitch's left one until they repeat a tile to the right.
-fn Mesh.chart(self) -> Chart {
+// One repeat of each lane, from the first stitch's left one until they repeat a tile to the right.
+pub fn Mesh.lanes(self) -> List<List<Visit>> {
   var seen = Set<(Size, Side)>(), lanes = List<List<Visit>>()
   var lane = @one_repeat(Visit { stitch: 0, side: :left, place: @stitches[0].place }, edit seen)
   while lane.first_where(visit => visit.side == :left) is some(meeting) {
@@ -328,7 +328,12 @@ fn Mesh.chart(self) -> Chart {
     lane = @one_repeat(Visit { ..meeting, side: :right }, edit seen)
   }
 
-  (width, length) = (lanes.size, seen.size)
+  lanes
+}
+
+fn Mesh.chart(self) -> Chart {
+  lanes = @lanes()
+  (width, length) = (lanes.size, lanes.sum(lane => lane.size))
   var seats = List.filled(@stitches.size, Seat { lane: 0, ranks: [0, 0] })
   for number, visits in lanes {
     for rank, visit in visits {

@@ -7,6 +7,14 @@ import ./order { Feed }
 
 const most_pins = 100_000
 
+pub data TooManyPins { pins: Int }
+
+pub TooManyPins is Shown {
+  fn text(self) -> Text {
+    "the strip would have {@pins.with_commas()} pins, and the most is {most_pins.with_commas()}"
+  }
+}
+
 // A stitch is given by its position in the tile's list. At a turn, an outermost pair goes round the
 // pin alone, where the mesh would have had it meet a pair that isn't in the strip.
 pub type Work = stitch(Size) | turn
@@ -107,6 +115,9 @@ pub fn Strip.new(ground: Ground) -> Strip {
   }
 
   mesh = Mesh(ground)
+  pins = count_pins(mesh, ground.pairs, ground.repeats)
+  if pins > most_pins { fail TooManyPins { pins } }
+
   var steps = List<Step>(), lanes = List<Lane>()
   var anchor = Visit { stitch: 0, side: :left, place: mesh.stitches[0].place }
   var shared = Deque<Size>()  // The stitches of the last lane that still need their right pair.
@@ -127,6 +138,8 @@ pub fn Strip.new(ground: Ground) -> Strip {
     anchor = Visit { ..meeting, side: :right }
   }
 
+  if steps.size != pins { panic("the pins were miscounted") }
+
   worked = order.find(steps.size, feeds_along(lanes)) catch circle {
     fail Flaw.circular(circle.steps.map(step => name_of(steps[step], mesh.stitches)))
   }
@@ -146,6 +159,17 @@ pub fn Strip.moves(self, step: Step) -> [Move] {
     :stitch(stitch) => @stitches[stitch].moves
     :turn => @edge
   }
+}
+
+// How many pins a strip would have, without making it. A lane has a pin of its own wherever it's
+// the left pair. Its other pins belong to the lane before, except for the first lane's, which are
+// turns.
+fn count_pins(mesh: Mesh, pairs: Int, repeats: Int) -> Int {
+  lanes = mesh.lanes()
+  own = lanes.map(lane => lane.count(visit => visit.side == :left))
+  left_turns = lanes[0].size - own[0]
+  (whole_tiles, spare_lanes) = (pairs / lanes.size, pairs % lanes.size)
+  repeats * (left_turns + whole_tiles * own.sum() + own[..spare_lanes].sum())
 }
 
 // Goes up a lane as far as row 0, but never to a stitch that the lane on its left began below.

@@ -114,6 +114,30 @@ test "a good mesh is still good with its pins nudged" (seed: u64, pairs: Width) 
   expect_follows(ground, Strip(ground))
 }
 
+test "the longest strip that fits is made, and the next is refused" {
+  pairs = each(2, 15, 99)
+  for sample in samples.all() {
+    ground = Ground { ..sample, pairs, repeats: 1 }
+    in_a_repeat = Strip(ground).steps.size
+    repeats = 100_000 / in_a_repeat
+    expect Strip(Ground { ..ground, repeats }).steps.size == repeats * in_a_repeat
+    expect refused_pins(Ground { ..ground, repeats: repeats + 1 }) == (repeats + 1) * in_a_repeat
+  }
+}
+
+test "a refusal gives the true count, on any mesh" (seed: u64, pairs: Width) {
+  var rng = random.new(seed)
+  sample = rng.choice(samples.all()) else panic("there are no samples")
+  ground = Ground { ..nudged(sample, edit rng), pairs: pairs + rng.below(30), repeats: 1 }
+  repeats = 1_000_000 - rng.below(900_000)
+  expect refused_pins(Ground { ..ground, repeats }) == repeats * Strip(ground).steps.size
+}
+
+fn refused_pins(ground: Ground) -> Int? {
+  _ = Strip(ground) catch TooManyPins(refusal) { return refusal.pins }
+  none
+}
+
 // Every way to give the stitches from `done` on two steps each, so that none takes in more than
 // two.
 fn completions(take ground: Ground, done: Int, arrivals: [Point], edit found: List<Ground>) {
@@ -170,7 +194,7 @@ test "every small mesh is refused or makes a sound strip" {
   var grounds = List<Ground>(), accepted = 0
   completions(Ground { tile, stitches: blank, pairs: 5, repeats: 2 }, 0, [], edit grounds)
   for ground in grounds {
-    strip = Strip(ground) catch flaw {
+    strip = Strip(ground) catch Flaw(flaw) {
       expect flaw is not :uncharted
       if flaw is :circular(_) { expect has_short_circle(ground) }
       continue

@@ -1,5 +1,5 @@
 #!/bin/sh
-# Runs the built program, $PROGRAM, on each ground that comes with it, and on a large strip.
+# Runs the built program, $PROGRAM, on each ground that comes with it, and on the largest strip.
 set -e
 
 grounds="$(dirname "$0")/../grounds"
@@ -25,8 +25,8 @@ for ground in "$grounds"/*.lace; do
   check_outputs
 done
 
-"$PROGRAM" "$grounds/torchon.lace" out --pairs 100 --repeats 400 > sheet
-grep -qx '100 pairs, 400 repeats, 39,600 stitches, 800 turns' sheet
+"$PROGRAM" "$grounds/torchon.lace" out --pairs 99 --repeats 1000 > sheet
+grep -qx '99 pairs, 1,000 repeats, 98,000 stitches, 2,000 turns' sheet
 check_outputs
 
 # Plaits on the rose mesh tangle as they settle, so this is the diagram at a large size.
@@ -34,3 +34,17 @@ sed -E 's/ (CTCT |CTpCT) to / CTCTCTCT to /' "$grounds/rose.lace" > plaits.lace
 "$PROGRAM" plaits.lace out --pairs 60 --repeats 60 > sheet
 test "$(grep -c ' CTCTCTCTp ' sheet)" = 10680
 check_outputs
+
+# Refusing the largest size takes under a second of the processor's time.
+python3 - "$PROGRAM" "$grounds"/*.lace <<'END'
+import os, resource, subprocess, sys
+
+for ground in sys.argv[2:]:
+    run = subprocess.run(
+        [sys.argv[1], ground, "huge", "--pairs", "1000000", "--repeats", "1000000"],
+        capture_output=True,
+        preexec_fn=lambda: resource.setrlimit(resource.RLIMIT_CPU, (1, 1)),
+    )
+    assert run.returncode == 1 and run.stderr.endswith(b"the most is 100,000\n")
+    assert not run.stdout and not os.path.exists("huge")
+END
