@@ -51,6 +51,17 @@ test "a folder that can't be made exits with 3" with scenarios {
   })
 }
 
+test "a preview that can't be saved leaves the old pattern" with scenarios {
+  with_tool(() => {
+    write_file("rose", rose)
+    write_file("out/pins.svg", torchon)
+    write_file("out/preview.svg/keep", "kept\n")
+    stderr = "lace: \"out/preview.svg\": it's a folder\n"
+    expect run_command("rose out") == CommandResult { exit_code: 3, stderr }
+    expect read_file("out/pins.svg") == torchon and read_file("out/preview.svg/keep") == "kept\n"
+  })
+}
+
 test "the sheet and both pictures are of the strip that the options ask for" with scenarios {
   given = Ground { ..ground.parse(torchon), pairs: 3, repeats: 2, colors: [:named(:teal)] }
   strip = Strip(given)
