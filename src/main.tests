@@ -1,4 +1,5 @@
 // These tests run the real main on a simulated machine.
+import file_details
 import server/scenarios {
   CommandResult, main_host, read_file, run_command, start_command, write_file,
 }
@@ -181,10 +182,121 @@ test "a mistake in the file exits with 1, and a missing file with 2" with scenar
   })
 }
 
-test "a reader that goes away ends the tool with 141" with scenarios {
+test "a reader that goes away ends the tool with 141, and the new pictures stay" with scenarios {
   with_tool(() => {
     process = start_command("torchon out")
     process.close_output()
     expect process.wait_for_exit(1m) == 141
+    expect picture_names.all(name => read_file("out/{name}") is not none)
+  })
+}
+
+const picture_names: List<Text> = ["pins.svg", "preview.svg"]
+const small_strip: Str = "--pairs 3 --repeats 1"
+
+// What has a picture's name before a run.
+table Occupant | can_be_replaced: Bool {
+  nothing      | true
+  picture      | true
+  write_only   | true
+  read_only    | false
+  folder       | false
+  link         | false
+  pipe         | false
+}
+
+fn Occupant.put_at(self, path: Path) {
+  if self is :picture | :write_only | :read_only { io.save(path, "an old picture") }
+  match self {
+    :nothing | :picture => {}
+    :write_only => file_details.chmod(path, 0o200)
+    :read_only => file_details.chmod(path, 0o444)
+    :folder => io.make_folders(path)
+    :link => file_details.make_symlink("elsewhere", path)
+    :pipe => file_details.make_pipe(path, 0o644)
+  }
+}
+
+// Every name on the disk, with each file's identity, time and contents.
+data Snapshot { names: List<(Text, io.Stat?)>, contents: Map<Text, List<u8>> }
+
+fn snapshot() -> Snapshot {
+  entries = io.walk(".", _ => true) catch e { panic("{e}") }
+  Snapshot {
+    names: entries.map(
+      entry => (entry.name, if entry.stat.kind == :folder { none } else { some(entry.stat) })
+    ),
+    contents: main_host().edit_disk(disk => disk.files),
+  }
+}
+
+// A run that couldn't save a picture has to name it, and change nothing.
+fn expect_failed_save(outcome: CommandResult, name: Str, before: Snapshot) {
+  expect outcome.exit_code == 3 and outcome.stdout == ""
+  expect outcome.stderr.contains("lace: \"out/{name}\": ")
+  expect snapshot() == before
+}
+
+// The two pictures are new, and no other file is beside them.
+fn expect_saved(outcome: CommandResult) {
+  expect outcome.exit_code == 0 and outcome.stderr == ""
+  expect picture_names.all(name => read_file("out/{name}")?.ends_with("</svg>\n") == true)
+  expect main_host().edit_disk(disk => disk.files.keys()).sorted()
+    == ["out/pins.svg", "out/preview.svg", "torchon"]
+}
+
+test "both pictures are saved or nothing changes, whatever has their names" with scenarios {
+  occupants = [each(Occupant.all), each(Occupant.all)]
+  with_tool(() => {
+    {
+      io.make_folders("out")
+      for index, name in picture_names { occupants[index].put_at("out/{name}") }
+    } catch e {
+      panic("{e}")
+    }
+
+    before = snapshot()
+    outcome = run_command("torchon out {small_strip}")
+    if occupants.find_where(occupant => not occupant.can_be_replaced) is some(index) {
+      expect_failed_save(outcome, picture_names[index], before)
+    } else {
+      expect_saved(outcome)
+    }
+  })
+}
+
+test "a disk that fills up during either picture is left as it was" with scenarios {
+  old_names: List<Text> = each([], ["notes"], ["pins.svg"], ["preview.svg"], picture_names)
+  too_large = each(0, 1)
+  with_tool(() => {
+    expect run_command("torchon roomy {small_strip}").exit_code == 0
+    sizes = picture_names.map(name => read_file("roomy/{name}")?.size else panic("no {name}"))
+    for name in old_names { write_file("out/{name}", "old") }
+
+    before = snapshot()
+    main_host().edit_disk(disk => { disk.free_bytes = sizes[..too_large + 1].sum() - 100 })
+    outcome = run_command("torchon out {small_strip}")
+    expect_failed_save(outcome, picture_names[too_large], before)
+  })
+}
+
+test "pictures can be saved in a folder that may be written but not listed" with scenarios {
+  with_tool(() => {
+    write_file("out/pins.svg", "old")
+    file_details.chmod("out", 0o300) catch e { panic("{e}") }
+    expect_saved(run_command("torchon out {small_strip}"))
+  })
+}
+
+fn mode_of(path: Path) -> Int? {
+  (file_details.metadata(path, false) catch e { panic("{e}") })?.mode
+}
+
+test "an old picture keeps its permissions, and a new one gets the usual ones" with scenarios {
+  with_tool(() => {
+    write_file("out/pins.svg", "old")
+    file_details.chmod("out/pins.svg", 0o660) catch e { panic("{e}") }
+    expect_saved(run_command("torchon out {small_strip}"))
+    expect mode_of("out/pins.svg") == 0o660 and mode_of("out/preview.svg") == 0o644
   })
 }
