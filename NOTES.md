@@ -4,8 +4,9 @@
 - **How should the pattern tell many kinds of stitch apart?** Here it's by ink alone. With 22 different
   sequences of moves in a tile, two inks look alike, and past 366 they repeat, which breaks rule 7.
   The sheet is still right. A letter or a shape at each pin would do it, but would crowd the pattern.
-- **Should the two pictures be replaced together?** Here each replaces the old one whole. If the second
-  can't be saved, the command says so and exits with 3, but leaves a new pattern beside an old preview.
+- **May a save need room for both new pictures at once?** The ticket says that whatever could be saved
+  still can. But on a disk where the new preview only fits once the old pattern is gone, that means
+  giving up the old pattern before the save is sure. Here rule 9 wins, and it counts as a full disk.
 
 ## Rules that must always hold
 1. Every stitch takes exactly two pairs in and sends two out.
@@ -16,6 +17,8 @@
 6. The strip is my mesh, repeated: each pair goes where I sent it, and only turns at the edges.
 7. The pictures show the same lace as the working order.
 8. A strip is refused for its size exactly when it would have more than 100,000 pins.
+9. When I'm told that a picture couldn't be saved, both pictures are as I left them, unless there was
+   a crash, or the disk failed just as the finished pictures were put in place.
 
 ## Other rules
 - A turn is the outermost pair alone: it's twisted, goes round a pin and comes back in. It isn't
@@ -37,3 +40,5 @@
 - A strip takes about 0.1 ms and 8 KB of memory for each pin. Refusing one of the sample grounds for
   its size takes under a second and 100 MB, whatever size is asked for.
 - Nothing is saved for a ground that's refused, and a picture never overwrites the ground's file.
+- A picture keeps the permissions of the one that it replaces. A link in its place isn't followed or
+  replaced, so the save fails.

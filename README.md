@@ -19,6 +19,15 @@ It prints the working order and where each thread ends, and saves two pictures i
 grounds/ has five grounds to start from. The exit code is 1 if the ground is refused, 2 for a wrong
 option or a file that can't be read, and 3 if the output can't be written.
 
+The pictures are saved together. If either can't be saved, the command names it, prints no sheet, and
+leaves both as they were, with no other file beside them. If it made the folder, it removes it, but not
+any that it made above it. If only printing the sheet fails, the new pictures stay. The limits are:
+
+- The disk needs room for both new pictures beside the old ones.
+- A crash, or a disk that fails just as the finished pictures are put in place, can leave one old and
+  one new, or the old pattern or an unfinished picture under a hidden name.
+- Two runs that save different laces in one folder at the same moment can leave a picture each.
+
 ## Writing a ground
 
 Draw one tile of the mesh on graph paper. Columns count to the right and rows count down, from 0,0.
@@ -102,6 +111,8 @@ Only tested:
 - That no two pins share a place, so that a pair only turns where its partner is beyond the edge.
 - That a stitch's two pairs leave by different ways, the left pair by the left one, and which thread
   is on top in a cross or a twist.
+- That a failed save changes nothing. The tests put files, folders, links and pipes in the pictures'
+  places, fill the disk, and fail each step in turn.
 - Reading the file, giving the right reason for a refusal, and writing the sheet.
 - That the pictures show the same lace as the sheet. The tests read all three back from their text,
   for the five grounds, and for their meshes with random moves. In the pattern they compare each

@@ -1,9 +1,10 @@
-// The lace command. Only this module touches files and the terminal.
+// The lace command. Only this module and pictures.stet touch files and the terminal.
 import cli
 import io
 import system
 import ./ground { Ground, Pairs, Repeats }
 import ./pattern
+import ./pictures { Picture }
 import ./preview
 import ./sheet
 import ./strip { Strip }
@@ -26,8 +27,20 @@ type Failure = refused(Text) | bad_usage(Text) | write_failed(Text)
 
 // Nothing is saved for a ground that's refused.
 claim before io.make_folders(_, _) { Strip.new returned _ and preview.draw returned _ }
-claim before io.save(_, _, _) { Strip.new returned _ and preview.draw returned _ }
-claim never uses files except [io.read_text, io.is_same_file, io.make_folders, io.save]
+claim before pictures.save(_, _, _) { Strip.new returned _ and preview.draw returned _ }
+
+// The folder is only removed after a failed save.
+claim before io.remove_folder_if_empty(_, _) { pictures.save failed _ }
+
+claim never uses files except [
+  io.read_text,
+  io.is_same_file,
+  io.stat,
+  io.make_folders,
+  io.Folder.open_to_edit,
+  io.remove_folder_if_empty,
+  pictures.save,
+]
 
 // The ground's file, with any settings that the command line overrides.
 fn read_ground(options: Options) -> Ground {
@@ -44,16 +57,33 @@ fn read_ground(options: Options) -> Ground {
   given
 }
 
-fn save_pictures(options: Options, pictures: [(Str, Text)]) {
-  folder = options.folder.path()
-  io.make_folders(folder)
-  for (name, _) in pictures {
-    if io.is_same_file(options.ground.path(), "{folder}/{name}") {
+fn save_pictures(options: Options, first: Picture, second: Picture) {
+  path = options.folder.path()
+  (folder, is_new) = open_folder(path) catch e {
+    fail Failure.write_failed("{e}, so {first.name} and {second.name} can't be saved")
+  }
+
+  for name in [first.name, second.name] {
+    if io.is_same_file(options.ground.path(), "{path}/{name}") {
       fail Failure.bad_usage("saving {name} would overwrite the ground")
     }
   }
 
-  for (name, svg) in pictures { io.save("{folder}/{name}", svg) }
+  pictures.save(folder, first, second) catch e {
+    // The picture's failure is the one to report, even if the folder can't be removed.
+    if is_new {
+      _ = io.remove_folder_if_empty(path) catch _ {}
+    }
+
+    fail e
+  }
+}
+
+// Also says whether the folder had to be made.
+fn open_folder(path: Path) -> (io.Folder, Bool) {
+  is_new = io.stat(path) is none
+  io.make_folders(path)
+  (io.Folder.open_to_edit(path), is_new)
 }
 
 fn run(options: Options) {
@@ -65,7 +95,11 @@ fn run(options: Options) {
     fail Failure.refused("{options.ground.text()}: {e}")
   }
 
-  save_pictures(options, [("pins.svg", pins), ("preview.svg", threads)]) catch io.Error(e) {
+  save_pictures(
+    options,
+    Picture { name: "pins.svg", svg: pins },
+    Picture { name: "preview.svg", svg: threads },
+  ) catch io.Error(e) {
     fail Failure.write_failed("{e}")
   }
 

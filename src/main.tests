@@ -49,6 +49,7 @@ test "a folder that can't be made exits with 3" with scenarios {
   with_tool(() => {
     outcome = run_command("torchon torchon")
     expect outcome.exit_code == 3 and outcome.stdout == ""
+    expect outcome.stderr.ends_with(", so pins.svg and preview.svg can't be saved\n")
   })
 }
 
@@ -277,6 +278,13 @@ test "a disk that fills up during either picture is left as it was" with scenari
     main_host().edit_disk(disk => { disk.free_bytes = sizes[..too_large + 1].sum() - 100 })
     outcome = run_command("torchon out {small_strip}")
     expect_failed_save(outcome, picture_names[too_large], before)
+  })
+}
+
+test "two runs can save the same lace at once" with scenarios {
+  with_tool(() => {
+    for name in picture_names { write_file("out/{name}", "old") }
+    scenarios.check_concurrent("torchon out {small_strip}", "torchon out {small_strip}")
   })
 }
 
