@@ -116,6 +116,16 @@ test "the pattern agrees with the sheet whatever the moves are" (seed: u64, pair
   expect_same_as_sheet(Ground { ..samples.reworked(seed), pairs, repeats: 2 })
 }
 
+test "22 kinds of stitch can be told apart without their inks" {
+  ground = samples.sampler(22)
+  pins = marks_in(between(draw(ground, Strip(ground)), "<g fill='#4a5563'>", "</g>"))
+  found = pins.map(pin => letters_in(pin.words)).filter(letters => letters != "")
+  expect found.sorted().join(" ") == "A AA AB AD B D E F G H J K M N Q S U V W X Y Z"
+}
+
+// What follows a pin's number.
+fn letters_in(words: Str) -> Text { words[words.bytes.count(byte => byte.is_digit())..] }
+
 // The paper that a dot or a number takes up, as its middle and half of its size.
 data Print { at: Spot, half: Spot }
 

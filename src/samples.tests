@@ -25,6 +25,19 @@ pub fn sketch(tile: Str, stitches: [Str]) -> Ground {
   read(text)
 }
 
+// A long tile of torchon with this many different sequences of moves.
+pub fn sampler(kinds: Size) -> Ground {
+  rows = kinds.round_up(2)
+  var text = "tile 2,{rows}\npairs 3\nrepeats 1\n"
+  for y in 0..rows {
+    sequence = (y % kinds).to_radix(4, 1).bytes.map(digit => Move.all[digit - '0'])
+    x = y % 2
+    text.add("stitch s{y} at {x},{y} {moves.spell(sequence)} to {x - 1},{y + 1} {x + 1},{y + 1}\n")
+  }
+
+  read(text)
+}
+
 // One of the grounds that come with the program, with any moves at its stitches and its edge.
 pub fn reworked(seed: u64) -> Ground {
   var rng = random.new(seed)
