@@ -1,3 +1,4 @@
+import ./grid { Point }
 import ./ground { Spacing }
 import ./reading { attribute, between, measure }
 import ./samples
@@ -68,7 +69,7 @@ fn marks_in(svg: Str) -> List<Marked> {
 fn words_in(line: Str) -> Text { between(line, "em'>", "</text>") }
 
 // Works from the pattern alone, by its numbers, its key and its lines, and expects to do just what
-// the sheet says.
+// the sheet says. With more than six kinds of stitch, it can't see colors.
 fn expect_same_as_sheet(ground: Ground) {
   strip = Strip(ground)
   printed = reading.read_sheet(sheet.write(ground, strip, tracing.follow(strip)))
@@ -78,12 +79,29 @@ fn expect_same_as_sheet(ground: Ground) {
   key = marks_in(between(svg, "<g font-size='2.5'>", "</g>"))
   pins = marks_in(between(svg, "<g fill='#4a5563'>", "</g>"))
   expect pins.size == printed.rows.size
+  kinds = Set.of(printed.rows.filter(row => row.pairs.size == 2).map(row => row.moves)).size
   for done, row in printed.rows {
-    expect pins[done].words == "{done + 1}"
-    meanings = key.filter(mark => mark.look == pins[done].look).map(mark => mark.words)
-    expect meanings == [if row.pairs.size == 1 { "{row.moves} (turn)" } else { row.moves }]
+    (pin, is_turn) = (pins[done], row.pairs.size == 1)
+    letters = letters_in(pin.words)
+    expect pin.words == "{done + 1}{letters}" and (letters != "") == (kinds > 6 and not is_turn)
+
+    meanings = key.filter(mark => {
+      if kinds <= 6 { return mark.look == pin.look }
+      if letters == "" { not mark.words.has(':') } else { mark.words.cut(':').0 == letters }
+    })
+
+    expect meanings.size == 1 and meanings[0].look == pin.look
+    expect meanings[0].words
+      == if is_turn {
+        "{row.moves} (turn)"
+      } else if kinds > 6 {
+        "{letters}: {row.moves}"
+      } else {
+        row.moves
+      }
   }
 
+  expect key.size == kinds + 1
   expect key.all(mark => pins.any(pin => pin.look == mark.look))
   expect (key + pins).all(
     mark => reading.is_on_page(svg, mark.at) and reading.is_on_page(svg, mark.words_at)
@@ -123,18 +141,41 @@ test "22 kinds of stitch can be told apart without their inks" {
   expect found.sorted().join(" ") == "A AA AB AD B D E F G H J K M N Q S U V W X Y Z"
 }
 
+test "the pattern agrees with the sheet however many kinds of stitch it has" {
+  expect_same_as_sheet(samples.sampler(each(1, 6, 7, 19, 20, 22, 368, 381)))
+}
+
 // What follows a pin's number.
 fn letters_in(words: Str) -> Text { words[words.bytes.count(byte => byte.is_digit())..] }
 
 // The paper that a dot or a number takes up, as its middle and half of its size.
 data Print { at: Spot, half: Spot }
 
-// In the usual sans-serif fonts, a digit is 0.56 of the font's size wide and 0.72 high.
+// In the usual sans-serif fonts, a digit is 0.56 of the font's size wide and 0.72 high. The tail of
+// a J or a Q hangs up to 0.2 lower.
 fn printed_number(line: Str, font_size: F64) -> Print {
+  words = words_in(line)
+  tail = if words.has('J') or words.has('Q') { 0.2 } else { 0.0 }
   Print {
-    at: vec2(measure(line, "x"), measure(line, "y")),
-    half: vec2(0.28 * F64(words_in(line).size), 0.36) * font_size,
+    at: vec2(measure(line, "x"), measure(line, "y") + tail / 2.0 * font_size),
+    half: vec2(printed_width(words), 0.72 + tail) * (font_size / 2.0),
   }
+}
+
+// From A to Z, in hundredths of the font's size: the wider of Helvetica's and DejaVu Sans's.
+const capital_widths: List<Int> = [
+  68, 69, 72, 77, 67, 61, 78, 75, 29, 50, 67, 56, 86, 75, 79, 67, 79, 72, 67, 61, 73, 68, 99, 69,
+  67, 69,
+]
+
+fn printed_width(words: Str) -> F64 {
+  hundredths = words.bytes.sum(byte => match byte {
+    'A'..='Z' => capital_widths[byte - 'A']
+    ':' | ' ' => 34
+    else => 56
+  })
+
+  F64(hundredths) / 100.0
 }
 
 fn printed_dot(line: Str) -> Print {
@@ -143,7 +184,7 @@ fn printed_dot(line: Str) -> Print {
 }
 
 // Each number has to be nearest to the pin or the pair that it names, and nothing may be printed
-// over anything else.
+// over anything else or off the page.
 fn expect_readable(ground: Ground) {
   svg = draw(ground, Strip(ground))
   heading = svg.lines().first_where(line => line.contains("text-anchor")) else panic("no numbers")
@@ -166,6 +207,7 @@ fn expect_readable(ground: Ground) {
   prints = dots + pin_numbers + pair_numbers
   for i, one in prints {
     expect one.half.x > 0.0
+    expect reading.is_on_page(svg, one.at - one.half) and reading.is_on_page(svg, one.at + one.half)
     for other in prints[..i] {
       gap = (one.at - other.at).abs() - one.half - other.half
       expect gap.x > 0.0 or gap.y > 0.0
@@ -192,6 +234,42 @@ test "a steep torchon has no number beside its neighbor's pin" {
 
 test "the numbers can be read wherever the pins are" (seed: u64) {
   expect_readable(Ground { ..samples.distorted(seed), pairs: 12, repeats: 5 })
+}
+
+// The ground with its tile repeated downward, and other moves at each of at least 80 stitches.
+fn with_many_kinds(ground: Ground) -> Ground {
+  copies = Int(80).ceil_div(ground.stitches.size)
+  var stitches = samples.sampler(copies * ground.stitches.size).stitches
+  stitches.truncate(copies * ground.stitches.size)
+  for index, edit stitch in stitches {
+    original = ground.stitches[index % ground.stitches.size]
+    shift = Point { x: 0, y: index / ground.stitches.size * ground.tile.y }
+    stitch.place = original.place.plus(shift)
+    stitch.targets = [original.targets[0].plus(shift), original.targets[1].plus(shift)]
+  }
+
+  Ground { ..ground, tile: Point { x: ground.tile.x, y: copies * ground.tile.y }, stitches }
+}
+
+test "the letters can be read wherever the pins are" (seed: u64) {
+  ground = Ground { ..with_many_kinds(samples.distorted(seed)), pairs: 8, repeats: 1 }
+  expect_readable(ground)
+}
+
+test "a long number and its letters stay on the page" {
+  grid = Spacing { across: each(0.5, 30.0), down: 30.0 }
+  for sample in samples.all() {
+    expect_readable(Ground { ..with_many_kinds(sample), pairs: 3, repeats: 8, grid })
+  }
+}
+
+test "a long line of a lettered key stays on the page" {
+  var ground = samples.sampler(7)
+  ground.stitches[0].moves = List.filled(80, moves.Move.cross) + [moves.Move.pin]
+  svg = draw(ground, Strip(ground))
+  for mark in marks_in(between(svg, "<g font-size='2.5'>", "</g>")) {
+    expect reading.is_on_page(svg, mark.words_at + vec2(2.5 * printed_width(mark.words), 0.0))
+  }
 }
 
 test "the ruler is as long as it says, whatever the grid" {
