@@ -1,9 +1,6 @@
 # Notes
 
 ## Open questions
-- **How should the pattern tell many kinds of stitch apart?** Here it's by ink alone. With 22 different
-  sequences of moves in a tile, two inks look alike, and past 366 they repeat, which breaks rule 7.
-  The sheet is still right. A letter or a shape at each pin would do it, but would crowd the pattern.
 - **May a save need room for both new pictures at once?** The ticket says that whatever could be saved
   still can. But on a disk where the new preview only fits once the old pattern is gone, that means
   giving up the old pattern before the save is sure. Here rule 9 wins, and it counts as a full disk.
@@ -19,6 +16,7 @@
 8. A strip is refused for its size exactly when it would have more than 100,000 pins.
 9. When I'm told that a picture couldn't be saved, both pictures are as I left them, unless there was
    a crash, or the disk failed just as the finished pictures were put in place.
+10. With more than six kinds of stitch, the pattern and its key tell me every pin's moves without color.
 
 ## Other rules
 - A turn is the outermost pair alone: it's twisted, goes round a pin and comes back in. It isn't
@@ -31,6 +29,9 @@
   is its position on the pillow, and a thread's is the position where it started.
 - In the pattern, each number is nearest to the pin or pair that it names, and touches no other number
   or dot. It may lie on a pair's line. All the numbers and dots shrink together until that holds.
+  A pin's letter counts as part of its number, and the page grows if one would run off it.
+- A kind of stitch is a sequence of moves, with its pin's place among them. Only the kinds that are in
+  the strip count. The key lists them as they're met down each pair in turn, from the left.
 - The strip begins at row 0. If pairs go upward, its ends may slant, so that no stitch lacks a feeder.
 - A stitch needn't have a cross. A turn needs at least one twist.
 - Two pairs can't run side by side between the same two stitches. Write a plait as one long stitch.

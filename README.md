@@ -9,7 +9,10 @@ the pins, and follows every thread through its crosses and twists.
 
 It prints the working order and where each thread ends, and saves two pictures in the folder:
 
-- **pins.svg** is the pattern to prick, at life size, with the pins numbered in working order.
+- **pins.svg** is the pattern to prick, at life size, with the pins numbered in working order. Its
+  key gives each kind of stitch an ink. With more than six kinds, not counting the turn, each also has
+  a letter, which follows the pin's number, as in `12D`, and begins its line of the key, as in
+  `D: CTpCT`. The letters skip C, L, P, R, T, I and O, and after Z come AA, AB and AD. Turns have none.
 - **preview.svg** shows each thread in its color, passing over and under the others. The threads
   settle as if they were pulled taut, and are drawn thinner if they'd hide a crossing. If that isn't
   enough, or they'd cross anywhere that they aren't worked, as long plaits can, the whole strip is
@@ -118,5 +121,6 @@ Only tested:
   for the five grounds, and for their meshes with random moves. In the pattern they compare each
   pin's number, its moves in the key, each pair's number and line, and the ruler. In the preview,
   each thread has to pass the same threads as on the sheet, in order, over or under, and no others.
-- That each number in the pattern is nearest to its own pin or pair, and touches no other. This and
-  the preview are also tried with the pins moved about, on grids of many shapes.
+- That the letters and the key give each pin's moves without color, for up to 381 kinds of stitch.
+- That each number in the pattern, with its letter, is nearest to its own pin or pair, and touches no
+  other. This and the preview are also tried with the pins moved about, on grids of many shapes.

@@ -82,6 +82,13 @@ pub fn text_width(words: Str, font_size: F64) -> F64 {
   0.62 * font_size * F64(unicode.display_width(words))
 }
 
+// The same for words that may be all capitals, which are wider than the run of a text.
+pub fn capitals_width(words: Str, font_size: F64) -> F64 {
+  capitals = words.bytes.count(byte => byte is 'A'..='Z')
+  widest = words.bytes.count(byte => byte is 'M' | 'W')
+  text_width(words, font_size) + 0.19 * font_size * F64(capitals + widest)
+}
+
 // A whole SVG file, which prints `zoom` times as large as life. The page needs as many decimal
 // places as what's drawn on it.
 pub fn document(

@@ -3,6 +3,7 @@ import file_details
 import server/scenarios {
   CommandResult, main_host, read_file, run_command, start_command, write_file,
 }
+import ./reading
 
 const torchon: Str = embed "../grounds/torchon.lace"
 const rose: Str = embed "../grounds/rose.lace"
@@ -77,6 +78,65 @@ test "the sheet and both pictures are of the strip that the options ask for" wit
     expect run_command("torchon out --pairs 3 --repeats 2 --colors teal")
       == CommandResult { stdout }
     expect read_file("out/pins.svg") == pins and read_file("out/preview.svg") == threads
+  })
+}
+
+test "a sampler has letters in its pattern, and none on its sheet" with scenarios {
+  sampler = """
+    name Sampler
+    tile 2,8
+    colors red
+    stitch s1 at 0,0 CTp to -1,1 1,1
+    stitch s2 at 1,1 CTCp to 0,2 2,2
+    stitch s3 at 0,2 CTTp to -1,3 1,3
+    stitch s4 at 1,3 CTCTp to 0,4 2,4
+    stitch s5 at 0,4 CTpCT to -1,5 1,5
+    stitch s6 at 1,5 CTpC to 0,6 2,6
+    stitch s7 at 0,6 CLpC to -1,7 1,7
+    stitch s8 at 1,7 CRpC to 0,8 2,8
+    """
+  stdout = """
+    Sampler
+    3 pairs, 1 repeat, 8 stitches, 8 turns
+
+    Pin  Pairs  Moves  Stitch
+      1  1-2    CTp    s1
+      2  1      TTp    left turn
+      3  3      TTp    right turn
+      4  2-3    CTCp   s2
+      5  1-2    CTTp   s3
+      6  1      TTp    left turn
+      7  3      TTp    right turn
+      8  2-3    CTCTp  s4
+      9  1-2    CTpCT  s5
+     10  1      TTp    left turn
+     11  3      TTp    right turn
+     12  2-3    CTpC   s6
+     13  1-2    CLpC   s7
+     14  1      TTp    left turn
+     15  3      TTp    right turn
+     16  2-3    CRpC   s8
+
+    Thread  Ends at  Color
+         1        6  red
+         2        2  red
+         3        4  red
+         4        3  red
+         5        5  red
+         6        1  red
+
+    """
+  with_tool(() => {
+    write_file("sampler", sampler)
+    expect run_command("sampler out --pairs 3 --repeats 1") == CommandResult { stdout }
+
+    svg = read_file("out/pins.svg") else panic("there's no pattern")
+    words = svg.lines()
+      .filter(line => line.starts_with("<circle"))
+      .map(line => reading.between(line, "em'>", "</text>"))
+    expect words[..9].join(", ")
+      == "A: CTp, B: CTTp, D: CTpCT, E: CLpC, F: CTCp, G: CTCTp, H: CTpC, J: CRpC, TTp (turn)"
+    expect words[9..].join(" ") == "1A 2 3 4F 5B 6 7 8G 9D 10 11 12H 13E 14 15 16J"
   })
 }
 

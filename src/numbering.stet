@@ -1,5 +1,5 @@
 // Finds room for the pattern's numbers. Each is nearest to the pin or the pair that it names, and
-// no number or dot touches another.
+// no number or dot touches another. A pin's letter counts as part of its number.
 import vectors { vec2 }
 import ./drawing { Area, Spot, band_of }
 import ./ground { Ground }
@@ -14,26 +14,45 @@ const least_lead = 1.2
 // Where the middle of each number goes. The pairs are from the left, and the pins in working order.
 pub data Numbering { font_size: F64, pairs: List<Spot>, pins: List<Spot> }
 
-// What a number names, and the directions in which it may stand, the best first.
-data Subject { at: Spot, directions: List<Spot> }
+// A number, what it names, and the directions in which it may stand, the best first.
+data Subject { label: Text, at: Spot, directions: List<Spot> }
 
-// `lanes` has the spots of each lane. No two pins share a place, and nor do two pairs' starts, so
-// small enough numbers always fit.
-pub fn Numbering.new(ground: Ground, strip: Strip, lanes: [List<Spot>]) -> Numbering {
-  pairs = lanes.map(spots => Subject { at: spots[0], directions: [vec2(0.0, -0.7)] })
-  lines = lines_from_pins(strip, lanes)
-  pins = strip.order.map(step => Subject {
-    at: drawing.spot(ground, strip.steps[step].place),
-    directions: clearest_directions(lines[step]),
+// `lanes` has the spots of each lane, and `labels` what's written at each pin, in working order. No
+// two pins share a place, and nor do two pairs' starts, so small enough numbers always fit.
+pub fn Numbering.new(
+  ground: Ground,
+  strip: Strip,
+  lanes: [List<Spot>],
+  labels: [Text],
+) -> Numbering {
+  pairs = List.filled_by(lanes.size, pair => Subject {
+    label: "{pair + 1}",
+    at: lanes[pair][0],
+    directions: [vec2(0.0, -0.7)],
   })
 
-  most_digits = "{strip.steps.size}".size
-  var font_size = min(2.0, 0.9 * drawing.shortest_step(ground) / F64(max(most_digits, 3)))
+  lines = lines_from_pins(strip, lanes)
+  pins = List.filled_by(strip.order.size, done => Subject {
+    label: labels[done],
+    at: drawing.spot(ground, strip.steps[strip.order[done]].place),
+    directions: clearest_directions(lines[strip.order[done]]),
+  })
+
+  var longest = 3
+  for label in labels { longest = max(longest, label.size) }
+
+  var font_size = min(2.0, 0.9 * drawing.shortest_step(ground) / F64(longest))
   loop {
     if fit(pairs, pins, font_size) is some(numbering) { return numbering }
     font_size *= 0.9
     if font_size < 0.001 { panic("two numbers name the same place") }
   }
+}
+
+// Half of the width and height that a number takes up. The tail of a J or a Q hangs below the rest.
+pub fn half_size(label: Str, font_size: F64) -> Spot {
+  half_height = if label.has('J') or label.has('Q') { 0.56 } else { 0.4 }
+  vec2(drawing.capitals_width(label, font_size) / 2.0, half_height * font_size)
 }
 
 // The directions in which each step's lines leave its pin.
@@ -88,13 +107,13 @@ fn fit(pairs: [Subject], pins: [Subject], font_size: F64) -> Numbering? {
   }
 }
 
-// Numbers the subjects from 1, each in the first of its directions that has room.
+// Puts each subject's number in the first of its directions that has room.
 fn place(subjects: [Subject], font_size: F64, edit printed: Paper) -> List<Spot>? {
   var named = Paper { cell_size: printed.cell_size }, places = List<Spot>()
   for subject in subjects { named.add(Area.at(subject.at)) }
 
-  for index, subject in subjects {
-    half = vec2(drawing.text_width("{index + 1}", font_size) / 2.0, 0.4 * font_size)
+  for subject in subjects {
+    half = half_size(subject.label, font_size)
     reach = half + vec2(0.55, 0.75) * font_size
     at = try subject.directions
       .map(direction => subject.at + direction.times(reach))

@@ -43,7 +43,7 @@ test "stitches that are worked differently have different inks" {
     stitch.moves = [moves.Move.cross, :pin] + List.filled(twists, moves.Move.twist)
   }
 
-  dots = Key(Strip(ground)).captions.values().filter(dot => not dot.is_hollow)
+  dots = Key(Strip(ground)).captions.map((_, kind) => kind.dot).filter(dot => not dot.is_hollow)
   expect Set.of(dots.map(dot => dot.ink)).size == 12
 }
 
@@ -143,6 +143,36 @@ test "22 kinds of stitch can be told apart without their inks" {
 
 test "the pattern agrees with the sheet however many kinds of stitch it has" {
   expect_same_as_sheet(samples.sampler(each(1, 6, 7, 19, 20, 22, 368, 381)))
+}
+
+test "the letters run in order, as far as a strip could need them" {
+  capitals =
+    "ABCDEFGHIJKLMNOPQRSTUVWXYZ".char_list().filter(letter => not "CLPRTIO".contains("{letter}"))
+  var words: List<Text> = [""], expected = List<Text>()
+  while expected.size < 100_000 {
+    words = words.flat_map(word => capitals.map(letter => "{word}{letter}"))
+    expected += words
+  }
+
+  for kind, word in expected { expect letter_of(kind) == word }
+}
+
+test "stitches with the same moves are one kind, and the turn is none" {
+  var ground = samples.sampler(8)
+  ground.stitches[6].moves = ground.edge
+  ground.stitches[7].moves = ground.edge
+  expect_same_as_sheet(ground)
+
+  ground.stitches[5].moves = ground.edge
+  expect_same_as_sheet(ground)
+}
+
+test "only the kinds that are in the strip count" {
+  var ground =
+    copy samples.all().first_where(sample => sample.stitches.size == 12) else panic("no rose")
+  for index, other in samples.sampler(12).stitches { ground.stitches[index].moves = other.moves }
+
+  expect_same_as_sheet(Ground { ..ground, pairs: each(2..7) })
 }
 
 // What follows a pin's number.
