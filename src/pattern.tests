@@ -293,6 +293,14 @@ test "a long number and its letters stay on the page" {
   }
 }
 
+test "the page grows for a number that its letters make wider than the margin" {
+  // The outer pairs hang straight down, so that stitches are as far out as the turns.
+  ladder =
+    samples.sketch("2,2", ["a 0,0 0,1 1,1", "b 1,0 1,1 2,1", "c 0,1 -1,2 0,2", "d 1,1 0,2 1,2"])
+  grid = Spacing { across: 100.0, down: 100.0 }
+  expect_readable(Ground { ..with_many_kinds(ladder), pairs: 3, repeats: 20, grid })
+}
+
 test "a long line of a lettered key stays on the page" {
   var ground = samples.sampler(7)
   ground.stitches[0].moves = List.filled(80, moves.Move.cross) + [moves.Move.pin]
