@@ -1,9 +1,9 @@
 # Notes
 
 ## Open questions
-- **May a save need room for both new pictures at once?** The ticket says that whatever could be saved
-  still can. But on a disk where the new preview only fits once the old pattern is gone, that means
-  giving up the old pattern before the save is sure. Here rule 9 wins, and it counts as a full disk.
+- **Should a run without `--paper` remove pages that are write-protected?** The ticket says that the
+  save fails if it can't remove them. A write-protected picture is never replaced, so here it isn't
+  removed either: the save fails, and nothing changes.
 
 ## Rules that must always hold
 1. Every stitch takes exactly two pairs in and sends two out.
@@ -14,9 +14,12 @@
 6. The strip is my mesh, repeated: each pair goes where I sent it, and only turns at the edges.
 7. The pictures show the same lace as the working order.
 8. A strip is refused for its size exactly when it would have more than 100,000 pins.
-9. When I'm told that a picture couldn't be saved, both pictures are as I left them, unless there was
-   a crash, or the disk failed just as the finished pictures were put in place.
+9. When I'm told that a picture couldn't be saved, all three pictures are as I left them, unless there
+   was a crash, or the disk failed just as the finished pictures were put in place.
 10. With more than six kinds of stitch, the pattern and its key tell me every pin's moves without color.
+11. The pages, joined at their marks, are the life-size pattern. No pin is lost, moved or added.
+12. The piece is never shorter than I asked, and no bobbin gets less than its own thread's way calls
+    for. Lengths within 0.001 mm count as equal.
 
 ## Other rules
 - A turn is the outermost pair alone: it's twisted, goes round a pin and comes back in. It isn't
@@ -43,3 +46,13 @@
 - Nothing is saved for a ground that's refused, and a picture never overwrites the ground's file.
 - A picture keeps the permissions of the one that it replaces. A link in its place isn't followed or
   replaced, so the save fails.
+- A thread is worked at every pin that its pair is, even if no move there shifts it. Its way runs from
+  its first pin to its last.
+- A file with both a `length` and a `repeats` line is refused even if an option overrides them.
+- Neighboring pages overlap by at least 10 mm, and nothing is within 10 mm of the paper's edge. Every
+  pin with its number and letter, and every pair's number, is whole on some page.
+- Every row has every column, even where a coarse grid leaves a page without a pin, since the others
+  are joined through it.
+- The key goes on the pattern's last page, below or beside the lace, if all of it fits there. Otherwise
+  it has pages of its own, which say `Key` in place of a row and column, and count toward the 200.
+- Only a plain file counts as old pages, so a run without `--paper` also leaves a pipe or a device alone.
