@@ -1,6 +1,7 @@
 // Reads a ground file. README.md describes the format.
 import ./colors { Color, Colors }
 import ./grid { Point }
+import ./measure
 import ./moves { Move }
 
 // This is far beyond any lace, and keeps the products of coordinates from overflowing.
@@ -8,7 +9,11 @@ const max_number = 1_000_000
 
 pub type Pairs = Int where 2 <= it <= max_number
 pub type Repeats = Int where 1 <= it <= max_number
+pub type Length = Int where 1 <= it <= max_number  // In millimeters.
 pub type Tile = Point where it.x >= 1 and it.y >= 1
+
+// A length on a fine grid can take more repeats than may be asked for by number.
+pub type RepeatCount = Int where it >= 1
 
 // What a pair does where it turns. It's alone there, so it can't be crossed.
 pub type Edge = List<Move> where it.all(move => move is :twist | :pin)
@@ -25,10 +30,29 @@ pub data Ground {
   tile: Tile,
   stitches: List<Stitch> = [],
   pairs: Pairs = 12,
-  repeats: Repeats = 6,
+  repeats: RepeatCount = 6,
+  length: Length? = none,  // What was asked for, if that decided the repeats.
   edge: Edge = [:twist, :twist, :pin],
   colors: Colors = colors.by_pair(),
   grid: Spacing = Spacing { across: 5.0, down: 5.0 },
+}
+
+// The whole millimeters in this many repeats.
+pub fn Ground.length_of(self, repeats: Int) -> Int {
+  measure.millimeters_down(F64(repeats * @tile.y) * @grid.down)
+}
+
+// The same ground, with the fewest repeats that reach this length.
+pub fn Ground.made_to(take self, length: Length) -> Ground {
+  claim result.length_of(result.repeats) >= length
+  claim every fewer in 1..result.repeats { @length_of(fewer) < length }
+  claim identical(result, Ground { ..self, repeats: result.repeats, length })
+
+  // A division could round the other way from `length_of`, which is what the sheet reports.
+  var repeats = 1
+  while @length_of(repeats) < length { repeats += 1 }
+
+  Ground { ..self, repeats, length }
 }
 
 // Which stitch the file puts at a place, when its tile is repeated without end.
@@ -80,7 +104,7 @@ pub fn parse(text: Str) -> Ground {
   }
 
   if draft.ground.stitches.is_empty() { fail Mistake { message: "there are no stitches" } }
-  draft.ground
+  if draft.ground.length is some(length) { draft.ground.made_to(length) } else { draft.ground }
 }
 
 fn Draft.read_line(edit self, words: [Str]) {
@@ -98,10 +122,15 @@ fn Draft.read_line(edit self, words: [Str]) {
     ["tile", size] => @ground.tile = parse_tile(size)
     ["pairs", count] => @ground.pairs = parse_number(count, 2)
     ["repeats", count] => @ground.repeats = parse_number(count, 1)
+    ["length", millimeters] => @ground.length = parse_number(millimeters, 1)
     ["edge", letters] => @ground.edge = parse_edge(letters)
     ["colors", _, ..] => @ground.colors = parse_colors(words[1..])
     ["grid", sizes] => @ground.grid = parse_spacing(sizes)
     else => fail expected(keyword)
+  }
+
+  if @settings_seen.has("length") and @settings_seen.has("repeats") {
+    fail Mistake { message: "there can't be both a length line and a repeats line" }
   }
 }
 
@@ -112,6 +141,7 @@ fn expected(keyword: Str) -> Mistake {
     "tile" => "tile COLUMNS,ROWS"
     "pairs" => "pairs COUNT"
     "repeats" => "repeats COUNT"
+    "length" => "length MILLIMETERS"
     "edge" => "edge TWISTS"
     "grid" => "grid ACROSS,DOWN"
     "colors" => "colors COLOR COLOR ..."

@@ -37,7 +37,40 @@ test "reads the grid's spacing, which may be one number for both ways" {
   expect parse("grid 3\n{rest}").grid == Spacing { across: 3.0, down: 3.0 }
 }
 
+// The repeats and the millimeters that a length line gives, wherever it is in the file.
+fn sized(length: Int, rows: Int, spacing: Str) -> (Int, Int) {
+  ground = parse("length {length}\ntile 1,{rows}\nstitch a at 0,0 C to 0,1 1,0\ngrid 7,{spacing}")
+  (ground.repeats, ground.length_of(ground.repeats))
+}
+
+test sized {
+  500, 2, "5"                => (50, 500)
+  501, 2, "5"                => (51, 510)
+  21, 2, "0.7"               => (15, 21)
+  1000, 2, "250.2"           => (2, 1000)
+  10, 3, "3.333"             => (1, 10)
+  10, 1, "9.9989"            => (2, 19)
+  1_000_000, 1, "999.999999" => (1000, 1_000_000)
+  1_000_000, 1, "0.1"        => (10_000_000, 1_000_000)
+  1, 1_000_000, "1000000"    => (1, 1_000_000_000_000)
+}
+
+type Short = Int where 1 <= it <= 3000
+type Rows = Int where 1 <= it <= 9
+type Microns = Int where 100 <= it <= 20_000
+
+test "a length takes the repeats that whole numbers say" (length: Short, rows: Rows, row: Microns) {
+  repeats = (1000 * length - 1).ceil_div(rows * row)
+  expect sized(length, rows, "{row / 1000}.{(row % 1000).zero_pad(3)}")
+    == (repeats, (repeats * rows * row + 1) / 1000)
+}
+
 test refusal {
+  "length 0"                     => `line 1: "0" should be a whole number from 1 to 1,000,000`
+  "length 2.5"                   => `line 1: "2.5" should be a whole number from 1 to 1,000,000`
+  "length 50 cm"                 => "line 1: expected: length MILLIMETERS"
+  "length 5\nrepeats 2"          => "line 2: there can't be both a length line and a repeats line"
+  "repeats 2\nlength 5"          => "line 2: there can't be both a length line and a repeats line"
   "grid 0"                       => `line 1: "0" should be from 0.1 to 1,000,000 millimeters`
   "grid 1,nan"                   => `line 1: "nan" should be from 0.1 to 1,000,000 millimeters`
   "colors"                       => "line 1: expected: colors COLOR COLOR ..."

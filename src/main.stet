@@ -2,7 +2,7 @@
 import cli
 import io
 import system
-import ./ground { Ground, Pairs, Repeats }
+import ./ground { Ground, Length, Pairs, Repeats }
 import ./pattern
 import ./pictures { Picture }
 import ./preview
@@ -17,8 +17,9 @@ data Options {
   folder: cli.File,
   pairs: Pairs?,      // how many pairs wide the strip is
   repeats: Repeats?,  // how many tiles long it is
+  length: Length?,    // or how many millimeters, which also says how much thread to wind
   colors: Text?,      // the threads' colors from the left, as in red,ivory,#c0ffee
-}
+} where length is none or repeats is none, "--length and --repeats can't be used together"
 
 Options is cli.Cli { ground as "GROUND", folder as "FOLDER" }
 
@@ -47,7 +48,8 @@ fn read_ground(options: Options) -> Ground {
   text = io.read_text(options.ground.path()) catch e { fail Failure.bad_usage("{e}") }
   var given = ground.parse(text) catch e { fail Failure.refused("{options.ground.text()}: {e}") }
   if options.pairs is some(pairs) { given.pairs = pairs }
-  if options.repeats is some(repeats) { given.repeats = repeats }
+  if options.repeats is some(repeats) { given = Ground { ..given, repeats, length: none } }
+  if options.length is some(length) { given = given.made_to(length) }
   if options.colors is some(list) {
     given.colors = ground.parse_colors(list.split(',').list()) catch e {
       fail Failure.bad_usage("--colors: {e}")

@@ -221,8 +221,49 @@ test "a mistake or a flaw is reported before the size" with scenarios {
   })
 }
 
+test "either option for the size overrides either line" with scenarios {
+  line = each("repeats 8", "length 1000000")
+  (option, third_line) = each(("--repeats 3", ""), ("--length 21", "30 mm long"))
+  with_tool(() => {
+    write_file("sized", torchon.replace("repeats 8", line))
+    outcome = run_command("sized out {option}")
+    lines = outcome.stdout.lines()
+    expect lines[1] == "12 pairs, 3 repeats, 33 stitches, 6 turns" and lines[2] == third_line
+
+    expect run_command("torchon plain --repeats 3").exit_code == 0
+    expect picture_names.all(name => read_file("out/{name}") == read_file("plain/{name}"))
+  })
+}
+
+test "a length and repeats can't both be given as options" with scenarios {
+  with_tool(() => {
+    outcome = run_command("torchon out --length 500 --repeats 4")
+    expect outcome.exit_code == 2 and outcome.stdout == ""
+    expect outcome.stderr.contains("--length and --repeats")
+  })
+}
+
+test "a length has the limit on pins that its repeats have" with scenarios {
+  (grid, length, pins) = each(("5", 90_901, "100,001"), ("0.1", 1_000_000, "55,000,000"))
+  with_tool(() => {
+    write_file("long", "{torchon}grid {grid}")
+    stderr = "lace: long: the strip would have {pins} pins, and the most is 100,000\n"
+    expect run_command("long out --pairs 10 --length {length}")
+      == CommandResult { exit_code: 1, stderr }
+  })
+}
+
 test "a wrong option exits with 2" with scenarios {
-  option = each("--pairs 1", "--repeats 0", "--pairs 1000001", "--colors red,,blue", "--wide")
+  option = each(
+    "--pairs 1",
+    "--repeats 0",
+    "--pairs 1000001",
+    "--length 0",
+    "--length 1000001",
+    "--length 2.5",
+    "--colors red,,blue",
+    "--wide",
+  )
   with_tool(() => {
     outcome = run_command("torchon out {option}")
     expect outcome.exit_code == 2 and outcome.stdout == ""

@@ -7,7 +7,12 @@ import ./strip { Strip, name_of }
 import ./tracing { Tracing }
 
 pub fn write(ground: Ground, strip: Strip, tracing: Tracing) -> Text {
-  "{ground.name}\n{summary(ground, strip)}\n\n{pin_table(strip)}\n{thread_table(ground, tracing)}"
+  var heading = "{ground.name}\n{summary(ground, strip)}\n"
+  if ground.length is not none {
+    heading.add("{ground.length_of(ground.repeats).with_commas()} mm long\n")
+  }
+
+  "{heading}\n{pin_table(strip)}\n{thread_table(ground, tracing)}"
 }
 
 pub fn summary(ground: Ground, strip: Strip) -> Text {
