@@ -221,6 +221,178 @@ test "a mistake or a flaw is reported before the size" with scenarios {
   })
 }
 
+test "a piece made to a length says how much to wind" with scenarios {
+  text = """
+    name Cloth
+    tile 1,2
+    stitch out at 0,0 CTCT to 0,1 1,0
+    stitch back at 0,1 CTCT to -1,1 0,2
+    grid 10
+    repeats 9
+    colors red gold ivory ivory ivory ivory teal
+    """
+  stdout = """
+    Cloth
+    3 pairs, 2 repeats, 8 stitches, 8 turns
+    40 mm long
+
+    Pin  Pairs  Moves  Stitch
+      1  1      TTp    left turn
+      2  1-2    CTCTp  out
+      3  2-3    CTCTp  out
+      4  3      TTp    right turn
+      5  3      TTp    right turn
+      6  2-3    CTCTp  back
+      7  1-2    CTCTp  back
+      8  1      TTp    left turn
+      9  1      TTp    left turn
+     10  1-2    CTCTp  out
+     11  2-3    CTCTp  out
+     12  3      TTp    right turn
+     13  3      TTp    right turn
+     14  2-3    CTCTp  back
+     15  1-2    CTCTp  back
+     16  1      TTp    left turn
+
+    Thread  Ends at  Wind cm  Color
+         1        1       53  red
+         2        2       53  gold
+         3        3       35  ivory
+         4        4       35  ivory
+         5        5       35  ivory
+         6        6       35  ivory
+
+    Bobbins  Total cm  Color
+          1        53  red
+          1        53  gold
+          4       140  ivory
+
+    """
+  with_tool(() => {
+    write_file("g.lace", text)
+    expect run_command("g.lace out --pairs 3 --length 25") == CommandResult { stdout }
+  })
+}
+
+test "a thread is measured through its changes of pair" with scenarios {
+  text = """
+    name Half stitch rows
+    tile 1,2
+    stitch out at 0,0 CT to 0,1 1,0
+    stitch back at 0,1 CT to -1,1 0,2
+    grid 300,250.2
+    length 1000
+    colors ivory red
+    """
+  stdout = """
+    Half stitch rows
+    3 pairs, 2 repeats, 8 stitches, 8 turns
+    1,000 mm long
+
+    Pin  Pairs  Moves  Stitch
+      1  1      TTp    left turn
+      2  1-2    CTp    out
+      3  2-3    CTp    out
+      4  3      TTp    right turn
+      5  3      TTp    right turn
+      6  2-3    CTp    back
+      7  1-2    CTp    back
+      8  1      TTp    left turn
+      9  1      TTp    left turn
+     10  1-2    CTp    out
+     11  2-3    CTp    out
+     12  3      TTp    right turn
+     13  3      TTp    right turn
+     14  2-3    CTp    back
+     15  1-2    CTp    back
+     16  1      TTp    left turn
+
+    Thread  Ends at  Wind cm  Color
+         1        6      233  ivory
+         2        3      368  red
+         3        5      368  ivory
+         4        1      368  red
+         5        2      233  ivory
+         6        4      368  red
+
+    Bobbins  Total cm  Color
+          3       834  ivory
+          3      1104  red
+
+    """
+  with_tool(() => {
+    write_file("g.lace", text)
+    expect run_command("g.lace out --pairs 3") == CommandResult { stdout }
+  })
+}
+
+test "repeats in place of a length leave the sheet plain" with scenarios {
+  text = """
+    name Torchon
+    tile 2,2
+    stitch a at 0,0 CTpCT to -1,1 1,1
+    stitch b at 1,1 CTpCT to 0,2 2,2
+    colors red
+    length 1000000
+    """
+  stdout = """
+    Torchon
+    3 pairs, 1 repeat, 2 stitches, 2 turns
+
+    Pin  Pairs  Moves  Stitch
+      1  1-2    CTpCT  a
+      2  1      TTp    left turn
+      3  3      TTp    right turn
+      4  2-3    CTpCT  b
+
+    Thread  Ends at  Color
+         1        5  red
+         2        6  red
+         3        2  red
+         4        1  red
+         5        4  red
+         6        3  red
+
+    """
+  with_tool(() => {
+    write_file("g.lace", text)
+    expect run_command("g.lace out --pairs 3 --repeats 1") == CommandResult { stdout }
+  })
+}
+
+test "fine repeats that just reach a length are enough" with scenarios {
+  var stdout = "Torchon ground\n2 pairs, 15 repeats, 15 stitches, 30 turns\n21 mm long\n\n"
+  stdout.add("Pin  Pairs  Moves  Stitch\n")
+  steps: List<Text> = ["1-2    CTpCT  a", "1      TTp    left turn", "2      TTp    right turn"]
+  for done in 0..45 {
+    stdout.add("{done + 1}".pad_start(3) + "  {steps[done % 3]}\n")
+  }
+
+  stdout.add("""
+
+    Thread  Ends at  Wind cm  Color
+         1        4       41  red
+         2        3       41  red
+         3        2       41  red
+         4        1       41  red
+
+    Bobbins  Total cm  Color
+          4       164  red
+
+    """)
+  with_tool(() => {
+    write_file("fine", torchon.replace("repeats 8", "grid 2.4,0.7\nlength 500\ncolors red"))
+    expect run_command("fine out --pairs 2 --length 21") == CommandResult { stdout }
+  })
+}
+
+test "bobbins are counted by how the sheet spells their colors" with scenarios {
+  with_tool(() => {
+    outcome = run_command("torchon out --pairs 2 --length 1 --colors #F0493E,RED,#f0493e")
+    expect outcome.stdout.ends_with("Color\n      3        96  #f0493e\n      1        32  red\n")
+  })
+}
+
 test "either option for the size overrides either line" with scenarios {
   line = each("repeats 8", "length 1000000")
   (option, third_line) = each(("--repeats 3", ""), ("--length 21", "30 mm long"))

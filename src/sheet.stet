@@ -1,18 +1,23 @@
-// The printed instructions: the pins in working order, and where each thread ends.
+// The printed instructions: the pins in working order, and where each thread ends. A piece that's
+// made to a length also gets how much thread to wind.
 import unicode
 import ./colors
 import ./ground { Ground }
 import ./moves
 import ./strip { Strip, name_of }
 import ./tracing { Tracing }
+import ./winding
 
 pub fn write(ground: Ground, strip: Strip, tracing: Tracing) -> Text {
-  var heading = "{ground.name}\n{summary(ground, strip)}\n"
-  if ground.length is not none {
-    heading.add("{ground.length_of(ground.repeats).with_commas()} mm long\n")
+  (heading, pins) = ("{ground.name}\n{summary(ground, strip)}", pin_table(strip))
+  if ground.length is none {
+    return "{heading}\n\n{pins}\n{thread_table(ground, tracing, none)}"
   }
 
-  "{heading}\n{pin_table(strip)}\n{thread_table(ground, tracing)}"
+  length = ground.length_of(ground.repeats).with_commas()
+  winds = winding.centimeters(ground, strip, tracing)
+  threads = thread_table(ground, tracing, winds)
+  "{heading}\n{length} mm long\n\n{pins}\n{threads}\n{color_table(ground, winds)}"
 }
 
 pub fn summary(ground: Ground, strip: Strip) -> Text {
@@ -37,11 +42,27 @@ fn pin_table(strip: Strip) -> Text {
   unicode.format_table(rows, [:right])
 }
 
-fn thread_table(ground: Ground, tracing: Tracing) -> Text {
+fn thread_table(ground: Ground, tracing: Tracing, winds: [Int]?) -> Text {
   var rows: List<List<Text>> = [["Thread", "Ends at", "Color"]]
   for thread, end in tracing.ends() {
     rows.push(["{thread + 1}", "{end + 1}", "{colors.of_thread(ground.colors, thread)}"])
   }
+
+  centimeters = winds else return unicode.format_table(rows, [:right, :right])
+  rows[0].insert(2, "Wind cm")
+  for thread, wind in centimeters { rows[thread + 1].insert(2, "{wind}") }
+
+  unicode.format_table(rows, [:right, :right, :right])
+}
+
+fn color_table(ground: Ground, winds: [Int]) -> Text {
+  var by_color = Map<Text, List<Int>>()
+  for thread, wind in winds {
+    by_color.get_or_insert("{colors.of_thread(ground.colors, thread)}", []).push(wind)
+  }
+
+  var rows: List<List<Text>> = [["Bobbins", "Total cm", "Color"]]
+  for color, bobbins in by_color { rows.push(["{bobbins.size}", "{bobbins.sum()}", color]) }
 
   unicode.format_table(rows, [:right, :right])
 }

@@ -5,6 +5,7 @@ import ./strip { Step, Strip }
 
 pub data Tracing {
   crossings: List<List<Crossing>>,  // Those of each pin, in working order.
+  worked: List<List<Size>>,         // The threads that come to each pin, in working order.
   finish: List<Size>,               // The threads at the end, from left to right.
 }
 
@@ -31,25 +32,45 @@ pub spec fn after_pins(threads: [Size], strip: Strip, pins: [Size]) -> [Size] {
   after_pin(after_pins(threads, strip, pins[..pins.size - 1]), strip, last)
 }
 
+// The threads that lie in a pin's pairs once the `done` pins before it have been worked.
+pub spec fn threads_at(start: [Size], strip: Strip, done: Int) -> [Size] {
+  index = strip.order.get(done) else return []
+  step = strip.steps.get(index) else return []
+  threads = after_pins(start, strip, strip.order[..done])
+  last_pair = if step.work == :turn { step.pair } else { step.pair + 1 }
+  if 2 * last_pair + 2 <= threads.size { threads[2 * step.pair..2 * last_pair + 2] } else { [] }
+}
+
 pub fn follow(strip: Strip) -> Tracing {
   // Each thread ends where it would if every pin were worked, in order, with its pairs and moves.
   claim result.finish == after_pins(Pillow(strip.lanes.size).threads, strip, strip.order)
   claim result.crossings.size == strip.order.size
 
+  // A thread is followed to each of its pins, even where it changes pairs.
+  claim result.worked.size == strip.order.size
+  claim every done, threads in result.worked {
+    threads == threads_at(Pillow(strip.lanes.size).threads, strip, done)
+  }
+
   // The same threads that start the strip reach its end.
   claim is_permutation(result.finish, range_list(0, 2 * strip.lanes.size))
 
   var pillow = Pillow(strip.lanes.size), crossings = List<List<Crossing>>()
+  var worked = List<List<Size>>()
   spec start = pillow.threads
   for done, index in strip.order {
     invariant pillow.threads == after_pins(start, strip, strip.order[..done])
+    invariant worked.size == done
+    invariant every earlier, threads in worked { threads == threads_at(start, strip, earlier) }
 
     step = strip.steps[index]
+    bobbins = if step.work == :turn { 2 } else { 4 }
+    worked.push(pillow.threads[2 * step.pair..2 * step.pair + bobbins])
     proof twists_add_up(pillow.threads, step.pair, strip.edge, moves_on_pillow(strip, step))
     crossings.push(pillow.work(step.pair, moves_on_pillow(strip, step)))
   }
 
-  Tracing { crossings, finish: pillow.threads }
+  Tracing { crossings, worked, finish: pillow.threads }
 }
 
 // A turn has only one pair, so its twists leave the next pair alone.
