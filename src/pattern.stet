@@ -14,17 +14,16 @@ const note_size = 2.5
 const line_height = 4.5
 const inks: List<Text> = ["#1d2430", "#c62828", "#1565c0", "#2e7d32", "#8e24aa", "#e66a00"]
 
+// Room for a dot's outline, or for a bold or a tall font, as a share of the font's size.
+const leeway = 0.25
+
 // C, L, P, R and T are moves, and I and O look like digits.
 const alphabet: Str = "ABDEFGHJKMNQSUVWXYZ"
 
 pub fn draw(ground: Ground, strip: Strip) -> Text {
   area = Area.around(ground, strip)
-  lanes = strip.lanes.map(lane => drawing.lane_spots(ground, strip, lane))
-  key = Key(strip)
-  kinds = strip.order.map(step => key.captions[caption(strip, strip.steps[step])])
-  labels = List.filled_by(kinds.size, done => "{done + 1}{kinds[done].letter else ""}")
-  numbers = Numbering(ground, strip, lanes, labels)
-  font_size = numbers.font_size
+  pricking = Pricking(ground, strip)
+  key = pricking.key
 
   summary = sheet.summary(ground, strip)
   title_at = area.low - vec2(0.0, 14.0)
@@ -39,26 +38,103 @@ pub fn draw(ground: Ground, strip: Strip) -> Text {
   var page = Area { low: title_at, high: vec2(right, ruler_at.y) }.grown(margin)
 
   // A number with letters can be wider than the margin.
-  for done, at in numbers.pins {
-    half = numbering.half_size(labels[done], font_size)
-    page = page.joined(Area { low: at - half, high: at + half })
-  }
+  for pin in pricking.pins { page = page.joined(pin.number.area(pricking.font_size)) }
 
   body: Html = """
     <g font-size='{number(title_size)}' font-weight='bold'>{label(title_at, ground.name)}</g>
     <g font-size='{number(note_size)}'>
     {label(title_at + vec2(0.0, 5.5), summary)}{key.draw(key_at)}{ruler(ruler_at)}</g>
-    <g fill='none' stroke='#a9b4c2' stroke-width='{number(0.1 * font_size)}' stroke-linejoin='round'>
-    {lanes.map(lane => pair_line(lane, 0.4 * font_size))}</g>
-    <g font-size='{number(font_size)}' text-anchor='middle'>
+    {pricking.draw(page)}
+    """
+  drawing.document("{ground.name}: pin pattern", page, 1.0, "#ffffff", body)
+}
+
+// The pattern without its title: the pairs' lines and numbers, and the pins in working order.
+pub type Pricking {
+  lanes: List<List<Spot>>,
+  pairs: List<Number>,
+  pins: List<Pin>,
+  font_size: F64,
+  key: Key,
+}
+
+data Pin { at: Spot, dot: Dot, number: Number }
+data Number { middle: Spot, words: Text }
+
+pub fn Pricking.new(ground: Ground, strip: Strip) -> Pricking {
+  lanes = strip.lanes.map(lane => drawing.lane_spots(ground, strip, lane))
+  key = Key(strip)
+  kinds = strip.order.map(step => key.captions[caption(strip, strip.steps[step])])
+  labels = List.filled_by(kinds.size, done => "{done + 1}{kinds[done].letter else ""}")
+  numbers = Numbering(ground, strip, lanes, labels)
+  pairs =
+    List.filled_by(lanes.size, pair => Number { middle: numbers.pairs[pair], words: "{pair + 1}" })
+  pins = List.filled_by(kinds.size, done => Pin {
+    at: drawing.spot(ground, strip.steps[strip.order[done]].place),
+    dot: kinds[done].dot,
+    number: Number { middle: numbers.pins[done], words: labels[done] },
+  })
+
+  Pricking { lanes, pairs, pins, font_size: numbers.font_size, key }
+}
+
+// Draws all that reaches into the window, without cutting it off there.
+pub fn Pricking.draw(self, window: Area) -> Html {
+  lines = @lanes
+    .flat_map(lane => stretches_in(lane, window.grown(0.5 * @font_size)))
+    .map(spots => pair_line(spots, 0.4 * @font_size))
+  var pairs = List<Html>(), pins = List<Html>()
+  for pair in @pairs {
+    if @pair_area(pair).touches(window) { pairs.push(pair.draw()) }
+  }
+
+  for pin in @pins {
+    if not @pin_area(pin).touches(window) { continue }
+    pins.push("{pin.dot.draw(pin.at, numbering.dot_radius * @font_size)}{pin.number.draw()}")
+  }
+
+  """
+    <g fill='none' stroke='#a9b4c2' stroke-width='{number(0.1 * @font_size)}' stroke-linejoin='round'>
+    {lines}</g>
+    <g font-size='{number(@font_size)}' text-anchor='middle'>
     <g fill='#1565c0' font-weight='bold'>
-    {pair_numbers(numbers)}</g>
+    {pairs}</g>
     <g fill='#4a5563'>
-    {pins(ground, strip, kinds, labels, numbers)}</g>
+    {pins}</g>
     </g>
 
     """
-  drawing.document("{ground.name}: pin pattern", page, 1.0, "#ffffff", body)
+}
+
+fn Pricking.pair_area(self, pair: Number) -> Area {
+  pair.area(@font_size).grown(leeway * @font_size)
+}
+
+fn Pricking.pin_area(self, pin: Pin) -> Area {
+  dot = Area.at(pin.at).grown(numbering.dot_radius * @font_size)
+  dot.joined(pin.number.area(@font_size)).grown(leeway * @font_size)
+}
+
+fn Number.area(self, font_size: F64) -> Area {
+  half = numbering.half_size(@words, font_size)
+  Area { low: @middle - half, high: @middle + half }
+}
+
+fn Number.draw(self) -> Html { label(@middle, @words) }
+
+// The parts of a lane that may pass through the window. Each is made of whole steps.
+fn stretches_in(lane: [Spot], window: Area) -> List<List<Spot>> {
+  var stretches = List<List<Spot>>(), start = 0
+  for end in 1..=lane.size {
+    if end < lane.size and Area.at(lane[end - 1]).joined(Area.at(lane[end])).touches(window) {
+      continue
+    }
+
+    if end - start >= 2 { stretches.push(lane[start..end]) }
+    start = end
+  }
+
+  stretches
 }
 
 // Pins that are worked alike look alike. This holds what's said of each kind, and its look.
@@ -151,24 +227,4 @@ fn pair_line(spots: [Spot], arrow_size: F64) -> Html {
   }
 
   "<path d='{path}'/>\n"
-}
-
-fn pair_numbers(numbers: Numbering) -> List<Html> {
-  List.filled_by(numbers.pairs.size, pair => label(numbers.pairs[pair], "{pair + 1}"))
-}
-
-fn pins(
-  ground: Ground,
-  strip: Strip,
-  kinds: [Kind],
-  labels: [Text],
-  numbers: Numbering,
-) -> List<Html> {
-  List.filled_by(strip.order.size, done => {
-    step = strip.steps[strip.order[done]]
-    at = drawing.spot(ground, step.place)
-    dot = kinds[done].dot.draw(at, numbering.dot_radius * numbers.font_size)
-    pin: Html = "{dot}{label(numbers.pins[done], labels[done])}"
-    pin
-  })
 }
