@@ -45,6 +45,8 @@ pub fn Area.around(ground: Ground, strip: Strip) -> Area {
   area
 }
 
+pub fn Area.size(self) -> Spot { @high - @low }
+
 pub fn Area.joined(self, other: Area) -> Area {
   Area { low: @low.min(other.low), high: @high.max(other.high) }
 }

@@ -9,13 +9,16 @@ import ./sheet
 import ./strip { Step, Strip }
 
 const margin = 9.0
-const title_size = 4.0
-const note_size = 2.5
+pub const title_size = 4.0
+pub const note_size = 2.5
 const line_height = 4.5
 const inks: List<Text> = ["#1d2430", "#c62828", "#1565c0", "#2e7d32", "#8e24aa", "#e66a00"]
 
 // Room for a dot's outline, or for a bold or a tall font, as a share of the font's size.
 const leeway = 0.25
+
+// The same for the width of a pair's line, with its arrowheads.
+const line_reach = 0.5
 
 // C, L, P, R and T are moves, and I and O look like digits.
 const alphabet: Str = "ABDEFGHJKMNQSUVWXYZ"
@@ -81,7 +84,7 @@ pub fn Pricking.new(ground: Ground, strip: Strip) -> Pricking {
 // Draws all that reaches into the window, without cutting it off there.
 pub fn Pricking.draw(self, window: Area) -> Html {
   lines = @lanes
-    .flat_map(lane => stretches_in(lane, window.grown(0.5 * @font_size)))
+    .flat_map(lane => stretches_in(lane, window.grown(line_reach * @font_size)))
     .map(spots => pair_line(spots, 0.4 * @font_size))
   var pairs = List<Html>(), pins = List<Html>()
   for pair in @pairs {
@@ -104,6 +107,31 @@ pub fn Pricking.draw(self, window: Area) -> Html {
     </g>
 
     """
+}
+
+// Holds all that's drawn.
+pub fn Pricking.area(self) -> Area {
+  var area = Area.at(@pins[0].at)
+  for whole in @wholes() { area = area.joined(whole) }
+  for lane in @lanes {
+    for end in [lane[0], lane[lane.size - 1]] {
+      area = area.joined(Area.at(end).grown(line_reach * @font_size))
+    }
+  }
+
+  area
+}
+
+// The greatest width and height of a pair's number, or of a pin together with its own.
+pub fn Pricking.largest_whole(self) -> Spot {
+  var largest = vec2(0.0, 0.0)
+  for whole in @wholes() { largest = largest.max(whole.size()) }
+
+  largest
+}
+
+fn Pricking.wholes(self) -> List<Area> {
+  @pairs.map(pair => @pair_area(pair)) + @pins.map(pin => @pin_area(pin))
 }
 
 fn Pricking.pair_area(self, pair: Number) -> Area {
@@ -208,7 +236,7 @@ fn Dot.draw(self, at: Spot, radius: F64) -> Html {
 }
 
 // For checking that the printer hasn't scaled the sheet.
-fn ruler(at: Spot) -> Html {
+pub fn ruler(at: Spot) -> Html {
   words = label(at + vec2(22.0, 0.0), "20 mm")
   "<path d='M{coordinates(at)}m0,-1v2m0,-1h20m0,-1v2' fill='none' stroke='#000' stroke-width='0.2'/>{words}"
 }

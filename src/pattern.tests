@@ -73,7 +73,7 @@ fn marks_in(svg: Str) -> List<Marked> {
   })
 }
 
-fn words_in(line: Str) -> Text { between(line, "em'>", "</text>") }
+pub fn words_in(line: Str) -> Text { between(line, "em'>", "</text>") }
 
 // Works from the pattern alone, by its numbers, its key and its lines, and expects to do just what
 // the sheet says. With more than six kinds of stitch, it can't see colors.
@@ -186,11 +186,11 @@ test "only the kinds that are in the strip count" {
 fn letters_in(words: Str) -> Text { words[words.bytes.count(byte => byte.is_digit())..] }
 
 // The paper that a dot or a number takes up, as its middle and half of its size.
-data Print { at: Spot, half: Spot }
+pub data Print { at: Spot, half: Spot }
 
 // In the usual sans-serif fonts, a digit is 0.56 of the font's size wide and 0.72 high. The tail of
 // a J or a Q hangs up to 0.2 lower.
-fn printed_number(line: Str, font_size: F64) -> Print {
+pub fn printed_number(line: Str, font_size: F64) -> Print {
   words = words_in(line)
   tail = if words.has('J') or words.has('Q') { 0.2 } else { 0.0 }
   Print {
@@ -215,7 +215,7 @@ fn printed_width(words: Str) -> F64 {
   F64(hundredths) / 100.0
 }
 
-fn printed_dot(line: Str) -> Print {
+pub fn printed_dot(line: Str) -> Print {
   radius = measure(line, "r") + measure(line, "stroke-width") / 2.0
   Print { at: vec2(measure(line, "cx"), measure(line, "cy")), half: vec2(radius, radius) }
 }

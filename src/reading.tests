@@ -8,7 +8,7 @@ pub data Row { pairs: List<Int>, moves: Text }
 pub data ThreadRow { ends_at: Int, color: Text }
 pub data Sheet { summary: Text, rows: List<Row>, threads: List<ThreadRow> }
 
-fn whole(word: Str) -> Int { word.to_int() else panic("{word} isn't a whole number") }
+pub fn whole(word: Str) -> Int { word.to_int() else panic("{word} isn't a whole number") }
 pub fn length(word: Str) -> F64 { word.to_float() else panic("{word} isn't a length") }
 
 // The words of each line of a table, after the first, which has to count from 1.

@@ -1,0 +1,185 @@
+// The pin pattern on pages to print and join. Lengths are in millimeters.
+import markup
+import unicode
+import vectors { vec2 }
+import ./cutting { Cutting }
+import ./drawing { Area, Spot, coordinates, label, number }
+import ./ground { Ground }
+import ./pattern { Pricking, note_size, title_size }
+import ./sheet
+import ./strip { Strip }
+
+const most_pages = 200
+
+// The overlap and the margins have to be 10, and have a little more for a printer's rounding.
+const least_overlap = 11
+
+const heading_height = 9
+
+// The marks stand in a gutter round the pattern, so that none is among the pins.
+const gutter = 4
+
+// The size inside margins of 10.5.
+pub table Paper | width: Int | height: Int {
+  a4            | 189        | 276
+  letter        | 194        | 258
+}
+
+pub data TooManyPages {}
+
+pub TooManyPages is Shown {
+  fn text(self) -> Text { "the pattern would take more than {most_pages} pages" }
+}
+
+pub fn draw(ground: Ground, strip: Strip, paper: Paper) -> Text {
+  pricking = Pricking(ground, strip)
+  plan = Plan(pricking, paper)
+  var pages = List<Page>()
+  for row in 0..plan.rows.count() {
+    for column in 0..plan.columns.count() {
+      pages.push(Page {
+        place: "Row {row + 1}, column {column + 1}",
+        body: "{plan.marks(row, column)}{cut_out(pricking, plan.window(row, column))}",
+      })
+    }
+  }
+
+  document(ground.name, sheet.summary(ground, strip), pages, paper)
+}
+
+data Page { place: Text, body: Html }
+
+// How the pattern is cut, starting from its top left corner.
+data Plan { corner: Spot, columns: Cutting, rows: Cutting }
+
+fn Plan.new(pricking: Pricking, paper: Paper) -> Plan {
+  (area, largest) = (pricking.area(), pricking.largest_whole())
+  columns = cut(area.size().x, paper.width - 2 * gutter, largest.x)
+  rows = cut(area.size().y, paper.height - heading_height - 2 * gutter, largest.y)
+  if rows.count() > most_pages / columns.count() { fail TooManyPages {} }
+  Plan { corner: area.low, columns, rows }
+}
+
+// The overlap grows to hold the largest thing that has to be whole on some page.
+fn cut(extent: F64, piece: Int, largest: F64) -> Cutting {
+  Cutting { extent: round_up(extent), piece, overlap: max(least_overlap, round_up(largest)) }
+}
+
+fn round_up(length: F64) -> Int { length.ceil().to_int() else panic("a length is too long") }
+
+fn spot(x: Int, y: Int) -> Spot { vec2(F64(x), F64(y)) }
+
+// Where a page's part of the pattern begins on it.
+const window_corner = spot(gutter, heading_height + gutter)
+
+// The part of the pattern that a page shows.
+fn Plan.window(self, row: Int, column: Int) -> Area {
+  low = @corner + spot(@columns.start(column), @rows.start(row))
+  Area { low, high: low + spot(@columns.piece, @rows.piece) }
+}
+
+// Two marks for each neighbor, at the ends of the line along the middle of their overlap.
+fn Plan.marks(self, row: Int, column: Int) -> List<Html> {
+  (size, out) = (spot(@columns.piece, @rows.piece), F64(gutter) / 2.0)
+  var places = List<Spot>()
+  for y in seams(@rows, row) { places += [vec2(-out, y), vec2(size.x + out, y)] }
+  for x in seams(@columns, column) { places += [vec2(x, -out), vec2(x, size.y + out)] }
+
+  places.map(place => mark(window_corner + place))
+}
+
+// How far along a piece it's joined to the one before and the one after.
+fn seams(cutting: Cutting, index: Int) -> List<F64> {
+  half = F64(cutting.overlap) / 2.0
+  var found = List<F64>()
+  if index > 0 { found.push(half) }
+  if index < cutting.count() - 1 { found.push(F64(cutting.piece) - half) }
+  found
+}
+
+// A cross in a diamond.
+fn mark(at: Spot) -> Html {
+  "<path class='join' d='M{coordinates(at)}m-1.7,0l1.7,-1.7 1.7,1.7 -1.7,1.7zh3.4m-1.7,-1.7v3.4' fill='none' stroke='#000' stroke-width='0.15'/>\n"
+}
+
+fn cut_out(pricking: Pricking, window: Area) -> Html {
+  (width, height) = (number(window.size().x), number(window.size().y))
+  """
+    <svg x='{number(window_corner.x)}' y='{number(window_corner.y)}' width='{width}' height='{height}' viewBox='{number(window.low.x)} {number(window.low.y)} {width} {height}' overflow='hidden'>
+    {pricking.draw(window)}</svg>
+
+    """
+}
+
+// The margins are padding, since a browser prints its own headings in a page's margins.
+fn document(name: Str, summary: Str, pages: [Page], paper: Paper) -> Text {
+  title = label(vec2(1.0, 2.6), shortened(name, F64(paper.width - 2)))
+  ruler = pattern.ruler(spot(paper.width - 33, 7))
+  var sections = List<Html>()
+  for index, page in pages {
+    count = label(spot(1, 7), "Page {index + 1} of {pages.size}")
+    sections.push("""
+      <section>
+      <svg xmlns='http://www.w3.org/2000/svg' width='{paper.width}mm' height='{paper.height}mm' viewBox='0 0 {paper.width} {paper.height}' font-family='sans-serif'>
+      <g font-size='{number(title_size)}' font-weight='bold'>{title}</g>
+      <g font-size='{number(note_size)}'>
+      {count}{label(spot(28, 7), page.place)}{label(spot(62, 7), summary)}{ruler}</g>
+      {page.body}</svg>
+      </section>
+
+      """)
+  }
+
+  size: Html = match paper {
+    :a4 => "<style>@page \{ size: A4 portrait; margin: 0 }</style>"
+    :letter => "<style>@page \{ size: letter portrait; margin: 0 }</style>"
+  }
+
+  html: Html = """
+    <!doctype html>
+    <html lang='en'>
+    <head>
+    <meta charset='utf-8'/>
+    <title>{name}: pin pages</title>
+    {size}
+    <style>
+    body \{ margin: 0; background: #fff }
+    section \{ padding: 10.5mm 0 0 10.5mm; break-inside: avoid }
+    section + section \{ break-before: page }
+    svg \{ display: block }
+    </style>
+    </head>
+    <body>
+    {sections}</body>
+    </html>
+
+    """
+  html.into_text()
+}
+
+fn shortened(name: Str, room: F64) -> Text {
+  letters = unicode.graphemes(name).list()
+  if letters.sum(letter => title_width(letter)) <= room { return name }
+
+  var kept = "", width = title_width("…")
+  for letter in letters {
+    width += title_width(letter)
+    if width > room { break }
+    kept.add(letter)
+  }
+
+  "{kept}…"
+}
+
+// A name may be made of any letters, so this goes by the widest of each sort in a wide, bold font.
+fn title_width(letter: Str) -> F64 {
+  share = match letter[0] {
+    ' ' | '\'' | ',' | '-' | '.' | 'I' | 'f' | 'i' | 'j' | 'l' | 'r' | 't' => 0.5
+    'M' | 'W' | 'm' | 'w' => 1.11
+    'a'..='z' | '0'..='9' => 0.72
+    'A'..='Z' => 0.86
+    else => 1.35
+  }
+
+  share * title_size
+}
