@@ -44,6 +44,14 @@ pub fn draw(ground: Ground, strip: Strip, paper: Paper) -> Text {
     }
   }
 
+  if plan.spare_rooms().first_where(room => pricking.key.fits(room)) is some(room) {
+    edit last = pages[pages.size - 1]
+    last.body = "{last.body}{pricking.key.fill(room)}"
+  } else {
+    for body in pricking.key.fill(plan.frame()) { pages.push(Page { place: "Key", body }) }
+  }
+
+  if pages.size > most_pages { fail TooManyPages {} }
   document(ground.name, sheet.summary(ground, strip), pages, paper)
 }
 
@@ -76,6 +84,26 @@ const window_corner = spot(gutter, heading_height + gutter)
 fn Plan.window(self, row: Int, column: Int) -> Area {
   low = @corner + spot(@columns.start(column), @rows.start(row))
   Area { low, high: low + spot(@columns.piece, @rows.piece) }
+}
+
+// Where the window is on its page.
+fn Plan.frame(self) -> Area {
+  Area { low: window_corner, high: window_corner + spot(@columns.piece, @rows.piece) }
+}
+
+// What's free on the last page, below the pattern and beside it. An overlap may be trimmed off.
+fn Plan.spare_rooms(self) -> List<Area> {
+  [
+    spot(trimmed(@columns), used(@rows) + gutter),
+    spot(used(@columns) + gutter, trimmed(@rows)),
+  ].map(corner => Area { ..@frame(), low: window_corner + corner })
+}
+
+// How much of the last piece the pattern takes up, and how much is shared with the one before.
+fn used(cutting: Cutting) -> Int { cutting.extent - cutting.start(cutting.count() - 1) }
+
+fn trimmed(cutting: Cutting) -> Int {
+  if cutting.count() > 1 { cutting.overlap } else { 0 }
 }
 
 // Two marks for each neighbor, at the ends of the line along the middle of their overlap.

@@ -1,5 +1,6 @@
 import ./ground { Spacing }
-import ./pattern { Print, printed_dot, printed_number, words_in }
+import ./moves { Move }
+import ./pattern { Print, marks_in, printed_dot, printed_number, words_in }
 import ./reading { attribute, between, measure }
 import ./samples
 
@@ -10,8 +11,23 @@ fn sections_of(ground: Ground, paper: Paper) -> List<Text> {
   copy parts[1..]
 }
 
-// A page of the pattern, as it's read back. `shown` and `marks` are in the pattern's coordinates.
-data Part { row: Int, column: Int, shown: Area, marks: List<Spot>, svg: Text }
+fn key_lines(section: Str) -> List<Text> {
+  start = "<g class='key' font-size='2.5'>\n"
+  if not section.contains(start) { return [] }
+  between(section, start, "</g>").lines().map(line => "{line}")
+}
+
+// A line's words start at their x, and its dot is in the 3.1 mm before them.
+fn key_area(line: Str) -> Area {
+  print = printed_number(line, 2.5)
+  Area {
+    low: print.at - vec2(3.1, print.half.y),
+    high: print.at + vec2(2.0 * print.half.x, print.half.y),
+  }
+}
+
+// A page of the pattern, as it's read back, in the pattern's coordinates.
+data Part { row: Int, column: Int, shown: Area, marks: List<Spot>, key: List<Area>, svg: Text }
 
 fn read_part(section: Str) -> Part {
   svg = " x=" + between(section, "<svg x=", "</svg>")
@@ -39,6 +55,9 @@ fn read_part(section: Str) -> Part {
     column: reading.whole(between(section, ", column ", "<")),
     shown: Area { low, high: low + size },
     marks: marks.map(at => at - corner + low),
+    key: key_lines(section)
+      .map(line => key_area(line))
+      .map(area => Area { low: area.low - corner + low, high: area.high - corner + low }),
     svg,
   }
 }
@@ -90,6 +109,10 @@ fn expect_same_as_pattern(parts: [Part], svg: Str) {
     }
   }
 
+  // The key is clear of the lace, and of the other pages.
+  taken = areas + spans + parts[..parts.size - 1].map(part => part.shown)
+  expect parts[parts.size - 1].key.all(line => not taken.any(area => area.touches(line)))
+
   expect areas.all(area => parts.any(part => part.holds(area)))
   joined = parts[0].shown.joined(parts[parts.size - 1].shown)
   expect spans.all(span => joined.joined(span) == joined)
@@ -111,6 +134,28 @@ fn expect_joins(parts: [Part]) {
   }
 }
 
+// The look and the words of each kind, with its broken lines joined up.
+fn key_in(sections: [Text]) -> List<(Text, Text)> {
+  var kinds = List<(Text, Text)>()
+  for section in sections {
+    lines = key_lines(section)
+    areas = lines.map(line => key_area(line))
+    expect not (lines.is_empty() and section.contains(">Key<"))
+    for i, line in lines {
+      expect reading.is_on_page(section, areas[i].low)
+        and reading.is_on_page(section, areas[i].high)
+      expect not areas[..i].any(other => other.touches(areas[i]))
+      if marks_in(line) is [mark] {
+        kinds.push((mark.look, mark.words))
+      } else {
+        kinds[kinds.size - 1].1.add(words_in(line))
+      }
+    }
+  }
+
+  kinds
+}
+
 fn expect_printable(ground: Ground, paper: Paper) {
   sections = sections_of(ground, paper)
   for index, section in sections {
@@ -119,9 +164,13 @@ fn expect_printable(ground: Ground, paper: Paper) {
     expect section.contains("m0,-1v2m0,-1h20m0,-1v2") and section.contains(">20 mm<")
   }
 
-  parts = sections.map(section => read_part(section))
+  svg = pattern.draw(ground, Strip(ground))
+  parts =
+    sections.filter(section => not section.contains(">Key<")).map(section => read_part(section))
   expect_joins(parts)
-  expect_same_as_pattern(parts, pattern.draw(ground, Strip(ground)))
+  expect_same_as_pattern(parts, svg)
+  expect key_in(sections[parts.size - 1..])
+    == marks_in(between(svg, "<g font-size='2.5'>", "</g>")).map(mark => (mark.look, mark.words))
 }
 
 test "the pages of each sample join into its pattern" {
@@ -153,6 +202,25 @@ test torchon_pages {
   80, :a4      => 1
   500, :a4     => 2
   500, :letter => 3
+}
+
+test "a long key, or a long line of it, runs on to more pages" {
+  var ground = samples.sampler(each(7, 381))
+  ground.stitches[1].moves = List.filled(each(80, 300, 6000), Move.cross) + [Move.pin]
+  expect_printable(ground, each(Paper.all))
+}
+
+test "the key has its own page only if the lace fills the last" {
+  (pairs, repeats, pages) = each((12, 25, 1), (34, 8, 1), (34, 25, 2))
+  ground = Ground { ..samples.read(torchon), pairs, repeats }
+  expect sections_of(ground, :a4).size == pages
+  expect_printable(ground, :a4)
+}
+
+test "the key's pages count toward the most" {
+  var tall = Ground { ..samples.read("{torchon}grid 50"), pairs: 2 }.made_to(49_500)
+  tall.stitches[0].moves = List.filled(3000, Move.cross) + [Move.pin]
+  expect sections_of(tall, :a4) fails TooManyPages {}
 }
 
 test "200 pages are the most" {

@@ -12,6 +12,7 @@ const margin = 9.0
 pub const title_size = 4.0
 pub const note_size = 2.5
 const line_height = 4.5
+const column_gap = 4.0
 const inks: List<Text> = ["#1d2430", "#c62828", "#1565c0", "#2e7d32", "#8e24aa", "#e66a00"]
 
 // Room for a dot's outline, or for a bold or a tall font, as a share of the font's size.
@@ -46,7 +47,7 @@ pub fn draw(ground: Ground, strip: Strip) -> Text {
   body: Html = """
     <g font-size='{number(title_size)}' font-weight='bold'>{label(title_at, ground.name)}</g>
     <g font-size='{number(note_size)}'>
-    {label(title_at + vec2(0.0, 5.5), summary)}{key.draw(key_at)}{ruler(ruler_at)}</g>
+    {label(title_at + vec2(0.0, 5.5), summary)}{key_column(key.lines(), key_at)}{ruler(ruler_at)}</g>
     {pricking.draw(page)}
     """
   drawing.document("{ground.name}: pin pattern", page, 1.0, "#ffffff", body)
@@ -58,7 +59,7 @@ pub type Pricking {
   pairs: List<Number>,
   pins: List<Pin>,
   font_size: F64,
-  key: Key,
+  pub readonly key: Key,
 }
 
 data Pin { at: Spot, dot: Dot, number: Number }
@@ -166,7 +167,7 @@ fn stretches_in(lane: [Spot], window: Area) -> List<List<Spot>> {
 }
 
 // Pins that are worked alike look alike. This holds what's said of each kind, and its look.
-type Key { captions: Map<Text, Kind> }
+pub type Key { captions: Map<Text, Kind> }
 
 data Kind { dot: Dot, letter: Text? = none }
 data Dot { ink: Text, is_hollow: Bool }
@@ -220,11 +221,68 @@ fn Key.line_widths(self) -> List<F64> {
   })
 }
 
-fn Key.draw(self, corner: Spot) -> List<Html> {
-  var rows = List<Html>()
+// A line that continues the one above has no dot, but its width starts with the room for one.
+data KeyLine { dot: Dot?, words: Text = "", width: F64 = 4.0 }
+
+// A kind takes as many lines as it needs to stay within the width.
+fn Key.lines(self, width: F64 = F64.infinity()) -> List<KeyLine> {
+  var lines = List<KeyLine>()
   for words, kind in @captions {
+    var line = KeyLine { dot: kind.dot }
+    for letter in kind.key_line(words).chars {
+      letter_width = drawing.capitals_width("{letter}", note_size)
+      if line.width + letter_width > width { lines.push(replace(edit line, KeyLine { dot: none })) }
+
+      line.words.push_char(letter)
+      line.width += letter_width
+    }
+
+    lines.push(line)
+  }
+
+  lines
+}
+
+fn widest(lines: [KeyLine]) -> F64 {
+  var width = 0.0
+  for line in lines { width = max(width, line.width) }
+
+  width
+}
+
+// Whether the whole key can go in this room, with no short line broken.
+pub fn Key.fits(self, room: Area) -> Bool {
+  room.size().y >= line_height
+    and room.size().x >= min(widest(@lines()), 40.0)
+    and @fill(room).size == 1
+}
+
+// Sets the key in columns, and returns a drawing for each time that it has to fill the room.
+pub fn Key.fill(self, room: Area) -> List<Html> {
+  lines = @lines(room.size().x)
+  column_width = widest(lines) + column_gap
+  across = drawing.band_of(room.size().x + column_gap, column_width)
+  down = drawing.band_of(room.size().y, line_height)
+  var drawings = List<Html>()
+  for roomful in lines.chunks(across * down) {
+    var columns = List<Html>()
+    for column in roomful.chunks(down) {
+      corner = room.low + vec2(0.5 + column_width * F64(columns.size), line_height / 2.0)
+      columns.push("{key_column(column, corner)}")
+    }
+
+    drawings.push("<g class='key' font-size='{number(note_size)}'>\n{columns}</g>\n")
+  }
+
+  drawings
+}
+
+fn key_column(lines: [KeyLine], corner: Spot) -> List<Html> {
+  var rows = List<Html>()
+  for line in lines {
     at = corner + vec2(0.5, line_height * F64(rows.size))
-    rows.push("{kind.dot.draw(at, 0.5)}{label(at + vec2(2.5, 0.0), kind.key_line(words))}")
+    sample: Html = if line.dot is some(dot) { dot.draw(at, 0.5) } else { "" }
+    rows.push("{sample}{label(at + vec2(2.5, 0.0), line.words)}")
   }
 
   rows

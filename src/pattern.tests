@@ -62,9 +62,9 @@ test "longer numbers are written smaller" {
 }
 
 // A line of the SVG that has a dot and some words: a pin and its number, or a line of the key.
-data Marked { at: Spot, look: Text, words: Text, words_at: Spot }
+pub data Marked { at: Spot, look: Text, words: Text, words_at: Spot }
 
-fn marks_in(svg: Str) -> List<Marked> {
+pub fn marks_in(svg: Str) -> List<Marked> {
   svg.lines().filter(line => line.starts_with("<circle")).map(line => Marked {
     at: vec2(measure(line, "cx"), measure(line, "cy")),
     look: "{attribute(line, "fill")} in {attribute(line, "stroke")}",
