@@ -1,9 +1,9 @@
 # Notes
 
 ## Open questions
-- **Should a run without `--paper` remove pages that are write-protected?** The ticket says that the
-  save fails if it can't remove them. A write-protected picture is never replaced, so here it isn't
-  removed either: the save fails, and nothing changes.
+- **Should a run without `--paper` remove pages that are write-protected?** The ticket doesn't list them
+  among what's left alone, so here it does. A run with `--paper` fails instead of replacing them, as it
+  does for any write-protected picture.
 
 ## Rules that must always hold
 1. Every stitch takes exactly two pairs in and sends two out.

@@ -3,8 +3,9 @@ import cli
 import io
 import system
 import ./ground { Ground, Length, Pairs, Repeats }
+import ./pages { Paper }
 import ./pattern
-import ./pictures { Picture }
+import ./pictures { Picture, Third }
 import ./preview
 import ./sheet
 import ./strip { Strip }
@@ -19,16 +20,21 @@ data Options {
   repeats: Repeats?,  // how many tiles long it is
   length: Length?,    // or how many millimeters, which also says how much thread to wind
   colors: Text?,      // the threads' colors from the left, as in red,ivory,#c0ffee
+  paper: Paper?,      // also save pin-pages.html, to print on this paper
 } where length is none or repeats is none, "--length and --repeats can't be used together"
 
-Options is cli.Cli { ground as "GROUND", folder as "FOLDER" }
+Options is cli.Cli { ground as "GROUND", folder as "FOLDER", paper as "--paper" }
+
+const pages_name: Str = "pin-pages.html"
 
 // Each holds the message for the user.
 type Failure = refused(Text) | bad_usage(Text) | write_failed(Text)
 
 // Nothing is saved for a ground that's refused.
 claim before io.make_folders(_, _) { Strip.new returned _ and preview.draw returned _ }
-claim before pictures.save(_, _, _) { Strip.new returned _ and preview.draw returned _ }
+claim before pictures.save(_, _, _, _) { Strip.new returned _ and preview.draw returned _ }
+claim before io.make_folders(_, _) { draw_pages returned _ }
+claim before pictures.save(_, _, _, _) { draw_pages returned _ }
 
 // The folder is only removed after a failed save.
 claim before io.remove_folder_if_empty(_, _) { pictures.save failed _ }
@@ -39,6 +45,7 @@ claim never uses files except [
   io.stat,
   io.make_folders,
   io.Folder.open_to_edit,
+  io.Folder.stat,
   io.remove_folder_if_empty,
   pictures.save,
 ]
@@ -59,19 +66,39 @@ fn read_ground(options: Options) -> Ground {
   given
 }
 
-fn save_pictures(options: Options, first: Picture, second: Picture) {
+// The pages, if they were asked for.
+fn draw_pages(options: Options, given: Ground, strip: Strip) -> Text? {
+  claim if succeeds and options.paper is not none { pages.draw returned _ }
+
+  paper = try options.paper
+  pages.draw(given, strip, paper) catch e { fail Failure.refused("{options.ground.text()}: {e}") }
+}
+
+fn save_pictures(options: Options, first: Picture, second: Picture, pin_pages: Str?) {
+  var names: List<Str> = [first.name, second.name]
+  if pin_pages is not none { names.push(pages_name) }
+
   path = options.folder.path()
   (folder, is_new) = open_folder(path) catch e {
-    fail Failure.write_failed("{e}, so {first.name} and {second.name} can't be saved")
+    listed = "{names[..names.size - 1].join(", ")} and {names[names.size - 1]}"
+    fail Failure.write_failed("{e}, so {listed} can't be saved")
   }
 
-  for name in [first.name, second.name] {
-    if io.is_same_file(options.ground.path(), "{path}/{name}") {
+  for name in names {
+    if is_ground(options, name) {
       fail Failure.bad_usage("saving {name} would overwrite the ground")
     }
   }
 
-  pictures.save(folder, first, second) catch e {
+  third: Third = if pin_pages is some(text) {
+    :save(Picture { name: pages_name, text })
+  } else if folder.stat(pages_name)?.kind == :file and not is_ground(options, pages_name) {
+    :remove(pages_name)
+  } else {
+    :leave
+  }
+
+  pictures.save(folder, first, second, third) catch e {
     // The picture's failure is the one to report, even if the folder can't be removed.
     if is_new {
       _ = io.remove_folder_if_empty(path) catch _ {}
@@ -79,6 +106,10 @@ fn save_pictures(options: Options, first: Picture, second: Picture) {
 
     fail e
   }
+}
+
+fn is_ground(options: Options, name: Str) -> Bool {
+  io.is_same_file(options.ground.path(), "{options.folder.path()}/{name}")
 }
 
 // Also says whether the folder had to be made.
@@ -92,6 +123,7 @@ fn run(options: Options) {
   given = read_ground(options)
   strip = Strip(given) catch e { fail Failure.refused("{options.ground.text()}: {e}") }
   traced = tracing.follow(strip)
+  pin_pages = draw_pages(options, given, strip)
   pins = pattern.draw(given, strip)
   threads = preview.draw(given, strip, traced) catch e {
     fail Failure.refused("{options.ground.text()}: {e}")
@@ -99,8 +131,9 @@ fn run(options: Options) {
 
   save_pictures(
     options,
-    Picture { name: "pins.svg", svg: pins },
-    Picture { name: "preview.svg", svg: threads },
+    Picture { name: "pins.svg", text: pins },
+    Picture { name: "preview.svg", text: threads },
+    pin_pages,
   ) catch io.Error(e) {
     fail Failure.write_failed("{e}")
   }

@@ -270,7 +270,7 @@ test "a piece made to a length says how much to wind" with scenarios {
     """
   with_tool(() => {
     write_file("g.lace", text)
-    expect run_command("g.lace out --pairs 3 --length 25") == CommandResult { stdout }
+    expect run_command("g.lace out --pairs 3 --length 25 --paper a4") == CommandResult { stdout }
   })
 }
 
@@ -356,7 +356,8 @@ test "repeats in place of a length leave the sheet plain" with scenarios {
     """
   with_tool(() => {
     write_file("g.lace", text)
-    expect run_command("g.lace out --pairs 3 --repeats 1") == CommandResult { stdout }
+    expect run_command("g.lace out --pairs 3 --repeats 1 --paper letter")
+      == CommandResult { stdout }
   })
 }
 
@@ -434,6 +435,7 @@ test "a wrong option exits with 2" with scenarios {
     "--length 1000001",
     "--length 2.5",
     "--colors red,,blue",
+    "--paper a3",
     "--wide",
   )
   with_tool(() => {
@@ -522,13 +524,7 @@ fn expect_saved(outcome: CommandResult) {
 test "both pictures are saved or nothing changes, whatever has their names" with scenarios {
   occupants = [each(Occupant.all), each(Occupant.all)]
   with_tool(() => {
-    {
-      io.make_folders("out")
-      for index, name in picture_names { occupants[index].put_at("out/{name}") }
-    } catch e {
-      panic("{e}")
-    }
-
+    occupy(picture_names, occupants)
     before = snapshot()
     outcome = run_command("torchon out {small_strip}")
     if occupants.find_where(occupant => not occupant.can_be_replaced) is some(index) {
@@ -579,5 +575,117 @@ test "an old picture keeps its permissions, and a new one gets the usual ones" w
     file_details.chmod("out/pins.svg", 0o660) catch e { panic("{e}") }
     expect_saved(run_command("torchon out {small_strip}"))
     expect mode_of("out/pins.svg") == 0o660 and mode_of("out/preview.svg") == 0o644
+  })
+}
+
+const pages_path: Str = "out/pin-pages.html"
+
+test "a paper adds the pages, and the next run without one removes them" with scenarios {
+  (paper, size) = each((Paper.a4, "A4"), (Paper.letter, "letter"))
+  given = Ground { ..ground.parse(torchon), pairs: 3, repeats: 1 }
+  html = pages.draw(given, Strip(given), paper)
+  with_tool(() => {
+    paged = run_command("torchon out {small_strip} --paper {paper.name}")
+    expect read_file(pages_path) == html and html.contains("size: {size} portrait")
+    others = picture_names.map(name => read_file("out/{name}"))
+
+    plain = run_command("torchon out {small_strip}")
+    expect_saved(plain)
+    expect plain == paged and picture_names.map(name => read_file("out/{name}")) == others
+  })
+}
+
+test "more than 200 pages are refused" with scenarios {
+  with_tool(() => {
+    write_file("long", "{torchon}grid 50")
+    stderr = "lace: long: the pattern would take more than 200 pages\n"
+    expect run_command("long out --pairs 2 --length 60000 --paper a4")
+      == CommandResult { exit_code: 1, stderr }
+    expect not main_host().edit_disk(disk => disk.is_folder("out"))
+  })
+}
+
+fn occupy(names: [Text], occupants: [Occupant]) {
+  {
+    io.make_folders("out")
+    for index, name in names { occupants[index].put_at("out/{name}") }
+  } catch e {
+    panic("{e}")
+  }
+}
+
+const three_names: List<Text> = ["pins.svg", "preview.svg", "pin-pages.html"]
+
+test "all three pictures are saved or nothing changes" with scenarios {
+  others = [Occupant.nothing, :picture, :folder]
+  occupants = [each(others), each(others), each(Occupant.all)]
+  with_tool(() => {
+    occupy(three_names, occupants)
+    before = snapshot()
+    outcome = run_command("torchon out {small_strip} --paper a4")
+    if occupants.find_where(occupant => not occupant.can_be_replaced) is some(index) {
+      expect_failed_save(outcome, three_names[index], before)
+    } else {
+      expect outcome.exit_code == 0 and read_file(pages_path)?.ends_with("</html>\n") == true
+      expect picture_names.all(name => read_file("out/{name}")?.ends_with("</svg>\n") == true)
+      expect snapshot().contents.size == 4
+    }
+  })
+}
+
+test "a folder in the pages' place fails the save of a piece" with scenarios {
+  with_tool(() => {
+    write_file("{pages_path}/keep", "kept\n")
+    before = snapshot()
+    expect_failed_save(run_command("torchon out --length 500 --paper a4"), pages_name, before)
+  })
+}
+
+test "old pages are only removed if they're a plain file, by a save that succeeds" with scenarios {
+  (preview_occupant, occupant) = (each(Occupant.picture, :folder), each(Occupant.all))
+  with_tool(() => {
+    occupy(three_names, [:picture, preview_occupant, occupant])
+    before = snapshot()
+    outcome = run_command("torchon out {small_strip}")
+    if preview_occupant == :folder { return expect_failed_save(outcome, "preview.svg", before) }
+    match occupant {
+      :nothing | :picture | :write_only | :read_only => expect_saved(outcome)
+      :folder | :link | :pipe => {
+        expect outcome.exit_code == 0 and outcome.stderr == ""
+        kept = before.names.first_where(((name, _)) => name == pages_path) else panic("no pages")
+        expect snapshot().names.has(kept)
+      }
+    }
+  })
+}
+
+test "a ground with the pages' name is neither overwritten nor removed" with scenarios {
+  with_tool(() => {
+    write_file(pages_path, torchon)
+    stderr = "lace: saving pin-pages.html would overwrite the ground\n"
+    expect run_command("{pages_path} out --paper a4") == CommandResult { exit_code: 2, stderr }
+    expect run_command("{pages_path} out").exit_code == 0
+    expect read_file(pages_path) == torchon
+  })
+}
+
+test "a disk that fills up during the pages is left as it was" with scenarios {
+  old_names: List<Text> = each([], three_names)
+  with_tool(() => {
+    expect run_command("torchon roomy {small_strip} --paper a4").exit_code == 0
+    needed = three_names.sum(name => read_file("roomy/{name}")?.size else panic("no {name}"))
+    for name in old_names { write_file("out/{name}", "old") }
+
+    before = snapshot()
+    main_host().edit_disk(disk => { disk.free_bytes = needed - 100 })
+    expect_failed_save(run_command("torchon out {small_strip} --paper a4"), pages_name, before)
+  })
+}
+
+test "two runs can replace or remove the pages at once" with scenarios {
+  command = "torchon out {small_strip} {each("", "--paper a4")}"
+  with_tool(() => {
+    for name in three_names { write_file("out/{name}", "old") }
+    scenarios.check_concurrent(command, command)
   })
 }

@@ -3,16 +3,20 @@ import system { FakeDisk }
 with Fs, Disk, FileInfo, FileControl = FakeDisk.new()
 
 test "a failure at any step changes nothing, until the second picture is in place" {
-  old_names: List<Text> = each([], ["a"], ["b"], ["a", "b"])
+  var old_names: List<Text> = each([], ["a"], ["b"], ["a", "b"])
+  third: Third = each(:leave, :remove("c"), :save(Picture { name: "c", text: "new c" }))
+  if third is not :leave and each(false, true) { old_names.push("c") }
+  new_names: List<Text> = if third is :save(_) { ["a", "b", "c"] } else { ["a", "b"] }
   folder = io.Folder.open_or_create("out")
   for name in old_names { folder.save(name, "old") }
 
   before = (folder.list(""), Fs.files)
-  (earlier_steps, most_steps) = (Fs.changes_tried, 24)
+  (earlier_steps, most_steps) = (Fs.changes_tried, if third is :leave { 24 } else { 36 })
   Fs.failing_changes = [each(0..most_steps)]
-  save(folder, Picture { name: "a", svg: "new a" }, Picture { name: "b", svg: "new b" }) catch e {
-    if Disk.publish.calls.count(call => call.result is :done) < old_names.size + 2 {
-      expect e.path is "out/a" | "out/b"
+  (first, second) = (Picture { name: "a", text: "new a" }, Picture { name: "b", text: "new b" })
+  save(folder, first, second, third) catch e {
+    if Disk.publish.calls.count(call => call.result is :done) < old_names.size + new_names.size {
+      expect e.path is "out/a" | "out/b" or (e.path == "out/c" and third is not :leave)
       expect (folder.list(""), Fs.files) == before
     }
 
@@ -20,7 +24,7 @@ test "a failure at any step changes nothing, until the second picture is in plac
   }
 
   // A save goes on if it's only the old file's permissions that couldn't be copied.
-  expect folder.list_names("") == ["a", "b"]
-  expect folder.read_text("a") == "new a" and folder.read_text("b") == "new b"
+  expect folder.list_names("") == new_names
+  for name in new_names { expect folder.read_text(name) == "new {name}" }
   expect Fs.changes_tried - earlier_steps < most_steps
 }
