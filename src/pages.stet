@@ -19,6 +19,9 @@ const heading_height = 9
 // The marks stand in a gutter round the pattern, so that none is among the pins.
 const gutter = 4
 
+// The key's dots look like pins, so they keep this far from the lace.
+const key_gap = 8
+
 // The size inside margins of 10.5.
 pub table Paper | width: Int | height: Int {
   a4            | 189        | 276
@@ -94,8 +97,8 @@ fn Plan.frame(self) -> Area {
 // What's free on the last page, below the pattern and beside it. An overlap may be trimmed off.
 fn Plan.spare_rooms(self) -> List<Area> {
   [
-    spot(trimmed(@columns), used(@rows) + gutter),
-    spot(used(@columns) + gutter, trimmed(@rows)),
+    spot(trimmed(@columns), used(@rows) + key_gap),
+    spot(used(@columns) + key_gap, trimmed(@rows)),
   ].map(corner => Area { ..@frame(), low: window_corner + corner })
 }
 

@@ -210,6 +210,12 @@ test "a long key, or a long line of it, runs on to more pages" {
   expect_printable(ground, each(Paper.all))
 }
 
+test "a long line of the key only widens its own column" {
+  var ground = Ground { ..samples.sampler(381), grid: Spacing { across: 5.0, down: 0.5 } }
+  ground.stitches[0].moves = List.filled(80, Move.cross) + [Move.pin]
+  expect sections_of(ground, :a4).count(section => section.contains(">Key<")) == 2
+}
+
 test "the key has its own page only if the lace fills the last" {
   (pairs, repeats, pages) = each((12, 25, 1), (34, 8, 1), (34, 25, 2))
   ground = Ground { ..samples.read(torchon), pairs, repeats }

@@ -260,21 +260,22 @@ pub fn Key.fits(self, room: Area) -> Bool {
 // Sets the key in columns, and returns a drawing for each time that it has to fill the room.
 pub fn Key.fill(self, room: Area) -> List<Html> {
   lines = @lines(room.size().x)
-  column_width = widest(lines) + column_gap
-  across = drawing.band_of(room.size().x + column_gap, column_width)
-  down = drawing.band_of(room.size().y, line_height)
-  var drawings = List<Html>()
-  for roomful in lines.chunks(across * down) {
-    var columns = List<Html>()
-    for column in roomful.chunks(down) {
-      corner = room.low + vec2(0.5 + column_width * F64(columns.size), line_height / 2.0)
-      columns.push("{key_column(column, corner)}")
+  var roomfuls = List<List<Html>>(), left = 0.0
+  for column in lines.chunks(drawing.band_of(room.size().y, line_height)) {
+    if roomfuls.is_empty() or left + widest(column) > room.size().x {
+      roomfuls.push([])
+      left = 0.0
     }
 
-    drawings.push("<g class='key' font-size='{number(note_size)}'>\n{columns}</g>\n")
+    corner = room.low + vec2(left + 0.5, line_height / 2.0)
+    roomfuls[roomfuls.size - 1] += key_column(column, corner)
+    left += widest(column) + column_gap
   }
 
-  drawings
+  roomfuls.map(rows => {
+    group: Html = "<g class='key' font-size='{number(note_size)}'>\n{rows}</g>\n"
+    group
+  })
 }
 
 fn key_column(lines: [KeyLine], corner: Spot) -> List<Html> {
