@@ -10,7 +10,8 @@ check_outputs() {
 import xml.etree.ElementTree as tree
 
 svg = "{http://www.w3.org/2000/svg}"
-_, pins, threads = [part.splitlines()[1:] for part in open("sheet").read().split("\n\n")]
+_, pins, threads, *totals = [part.splitlines()[1:] for part in open("sheet").read().split("\n\n")]
+assert len(totals) == open("sheet").read().count(" mm long\n")
 assert [int(row.split()[0]) for row in pins] == list(range(1, len(pins) + 1))
 assert sorted(int(row.split()[1]) for row in threads) == list(range(1, len(threads) + 1))
 
@@ -28,6 +29,15 @@ done
 "$PROGRAM" "$grounds/torchon.lace" out --pairs 99 --repeats 1000 > sheet
 grep -qx '99 pairs, 1,000 repeats, 98,000 stitches, 2,000 turns' sheet
 check_outputs
+
+# The same strip by its length, on 123 pages that have each of its pins.
+"$PROGRAM" "$grounds/torchon.lace" out --pairs 99 --length 10000 --paper a4 > sheet
+grep -qx '10,000 mm long' sheet
+check_outputs
+test "$(grep -c '<section>' out/pin-pages.html)" = 123
+grep '^<circle.*[0-9]</text>' out/pins.svg | sort > pins
+test "$(wc -l < pins)" -eq 100000
+grep '^<circle.*[0-9]</text>' out/pin-pages.html | sort -u | cmp - pins
 
 # Plaits on the rose mesh tangle as they settle, so this is the diagram at a large size.
 sed -E 's/ (CTCT |CTpCT) to / CTCTCTCT to /' "$grounds/rose.lace" > plaits.lace
