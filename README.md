@@ -19,17 +19,54 @@ It prints the working order and where each thread ends, and saves two pictures i
   drawn as a diagram instead, with a straight braid at each pin. The preview is enlarged, for viewing
   on a screen: its threads are always 1.1 mm thick, so its page can be meters wide.
 
+With `--paper` it saves a third, **pin-pages.html**, which is the pattern cut into pages to print.
+
 grounds/ has five grounds to start from. The exit code is 1 if the ground is refused, 2 for a wrong
 option or a file that can't be read, and 3 if the output can't be written.
 
-The pictures are saved together. If either can't be saved, the command names it, prints no sheet, and
-leaves both as they were, with no other file beside them. If it made the folder, it removes it, but not
+A run without `--paper` removes an old pin-pages.html as part of its save, so that the folder never
+shows two laces. It leaves alone a folder, a link or the ground's own file of that name.
+
+The pictures are saved together. If one can't be saved, the command names it, prints no sheet, and
+leaves all as they were, with no other file beside them. If it made the folder, it removes it, but not
 any that it made above it. If only printing the sheet fails, the new pictures stay. The limits are:
 
-- The disk needs room for both new pictures beside the old ones.
-- A crash, or a disk that fails just as the finished pictures are put in place, can leave one old and
-  one new, or the old pattern or an unfinished picture under a hidden name.
+- The disk needs room for all the new pictures beside the old ones.
+- A crash, or a disk that fails just as the finished pictures are put in place, can leave some old and
+  some new, or the old pattern, the old pages or an unfinished picture under a hidden name.
 - Two runs that save different laces in one folder at the same moment can leave a picture each.
+
+## A piece made to measure
+
+    tmp/lace grounds/cloth.lace out/cloth --length 500 --paper a4
+
+This uses the fewest repeats that reach 500 mm. A length is in whole millimeters, up to 1,000,000, and
+a repeat is the tile's height times the spacing of rows. The sheet then also says how much to wind:
+
+    Cloth and twist
+    10 pairs, 50 repeats, 900 stitches, 200 turns
+    500 mm long
+    ...
+    Thread  Ends at  Wind cm  Color
+         1        1      855  red
+         2        2      855  gold
+         3        3      105  ivory
+    ...
+    Bobbins  Total cm  Color
+          2       960  red
+          2       960  gold
+         12      1260  ivory
+          4       420  teal
+
+**The amount to wind is a rule of thumb:** one and a half times the thread's way, in straight lines
+from pin to pin, plus 30 cm, rounded up. Thick thread or long plaits may take more. In choosing repeats
+and in rounding, lengths within 0.001 mm count as equal.
+
+`--paper` takes `a4` or `letter`, with or without a length. Print pin-pages.html from a browser at 100%,
+with no added margins, and measure the ruler. Each page gives its row and column. Neighbors overlap,
+and have a crossed diamond at each end of the line where they join. Cut the later page along that line,
+and lay it on the earlier so that the diamonds are whole again. Join each column from the top, and
+then the columns from the left. The key comes at the end. More than 200 pages are refused.
 
 ## Writing a ground
 
@@ -57,7 +94,8 @@ also go sideways, or up for a while. The moves are letters, in either case:
 | Line | What it sets | Default |
 |-|-|-|
 | `pairs 14` | The strip's width. `--pairs` overrides it | 12 |
-| `repeats 4` | Its length in tiles. `--repeats` overrides it | 6 |
+| `repeats 4` | Its length in tiles. `--repeats` or `--length` overrides it | 6 |
+| `length 500` | Its length in millimeters, in place of `repeats`. Either option overrides it, but they can't both be given | None |
 | `edge TTpTT` | What an outermost pair does at the pin where it turns back | `TTp` |
 | `grid 4.5,4` | Millimeters between columns, and between rows. One number sets both | 5 |
 | `colors red ivory #c0ffee` | The threads' colors from the left, repeated as needed. `--colors` overrides it | Nine colors, one for each pair in turn |
@@ -77,7 +115,8 @@ the mesh is reported first.
 ## What's proved, and what's only tested
 
 The proofs start from the ground as it has been read, and end at the strip and its threads, before
-they're written out. They say nothing of a run that panics.
+they're written out. Of the pages, they only cover the arithmetic of cutting. They say nothing of a run
+that panics.
 
 Proved:
 
@@ -93,7 +132,14 @@ Proved:
 - Working a stitch swaps the threads just as its crosses and twists say, and moves no others.
 - Each thread ends where it would if every pin were worked in order, with its own pairs and moves.
   The same threads that start the strip reach its end, each once.
-- Nothing is saved until the ground has been accepted and its preview has been drawn.
+- The threads that are counted at each pin are those that lie in its pairs by then. Measuring their
+  ways is only tested.
+- The repeats that are chosen for a length are the fewest whose length, as the sheet gives it, reaches
+  it. Working that figure out from the grid is only tested.
+- The rows of pages reach the pattern's height, and the columns its width, with none to spare. Anything
+  that's no larger than the overlap is whole in some row and column. Measuring the pattern and its
+  numbers, and drawing each page's part, are only tested.
+- Nothing is saved until the ground has been accepted, and its preview and any pages have been drawn.
 
 Checked on every run:
 
@@ -121,6 +167,11 @@ Only tested:
   for the five grounds, and for their meshes with random moves. In the pattern they compare each
   pin's number, its moves in the key, each pair's number and line, and the ruler. In the preview,
   each thread has to pass the same threads as on the sheet, in order, over or under, and no others.
+- A piece's length, against whole-number arithmetic, and the amounts to wind, against numbered bobbins
+  that are worked by the sheet and measured on the pattern.
+- That the pages join into the pattern. The tests read each page back, and compare its pins, numbers
+  and lines with pins.svg, its marks with its neighbors', and the key. A script has Chromium print them,
+  and measures the count, size, scale and margins of its pages. No other browser has been tried.
 - That the letters and the key give each pin's moves without color, for up to 381 kinds of stitch.
 - That each number in the pattern, with its letter, is nearest to its own pin or pair, and touches no
   other. This and the preview are also tried with the pins moved about, on grids of many shapes.
