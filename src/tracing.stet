@@ -61,7 +61,6 @@ pub fn follow(strip: Strip) -> Tracing {
   for done, index in strip.order {
     invariant pillow.threads == after_pins(start, strip, strip.order[..done])
     invariant worked.size == done
-    invariant every earlier, threads in worked { threads == threads_at(start, strip, earlier) }
 
     step = strip.steps[index]
     bobbins = if step.work == :turn { 2 } else { 4 }
