@@ -1,9 +1,7 @@
 # Notes
 
 ## Open questions
-- **Should a run without `--paper` remove pages that are write-protected?** The ticket doesn't list them
-  among what's left alone, so here it does. A run with `--paper` fails instead of replacing them, as it
-  does for any write-protected picture.
+None.
 
 ## Rules that must always hold
 1. Every stitch takes exactly two pairs in and sends two out.
@@ -20,6 +18,8 @@
 11. The pages, joined at their marks, are the life-size pattern. No pin is lost, moved or added.
 12. The piece is never shorter than I asked, and no bobbin gets less than its own thread's way calls
     for. Lengths within 0.001 mm count as equal.
+13. Every ground that I can work diagonally I can also work in rows, and I get the same lace.
+14. Unless I ask for rows, the sheet and the pictures are those of the diagonal order.
 
 ## Other rules
 - A turn is the outermost pair alone: it's twisted, goes round a pin and comes back in. It isn't
@@ -27,7 +27,11 @@
 - Every stitch has a pin.
 - A ground whose preview can't be drawn truly is refused, though its sheet and pattern could be made.
 - The preview shows threads 1.1 mm thick, however large its page gets.
-- The work goes in diagonal rows: each pin of the leftmost pair in turn, after all that it waits for.
+- The diagonal order takes each pin of the leftmost pair in turn, after all that it waits for.
+- In rows, the next pin is the highest of those whose pairs have come to them, and then the leftmost.
+  So a pair that travels left or up is followed that way, and a pin that has to wait doesn't hurry
+  those that feed it.
+- A wrong or a second `order` line is refused even if the option overrides it.
 - Pins, pairs and threads are numbered from 1, and pairs and threads from the left. A pair's number
   is its position on the pillow, and a thread's is the position where it started.
 - In the pattern, each number is nearest to the pin or pair that it names, and touches no other number
@@ -56,3 +60,5 @@
 - The key goes on the pattern's last page, below or beside the lace, if all of it fits there. Otherwise
   it has pages of its own, which say `Key` in place of a row and column, and count toward the 200.
 - Only a plain file counts as old pages, so a run without `--paper` also leaves a pipe or a device alone.
+- Old pages count as write-protected just when a run with `--paper` couldn't replace them for that reason.
+  A run without `--paper` then exits with 3, names them, and changes nothing.
