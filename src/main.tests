@@ -649,13 +649,25 @@ test "old pages are only removed if they're a plain file, by a save that succeed
     outcome = run_command("torchon out {small_strip}")
     if preview_occupant == :folder { return expect_failed_save(outcome, "preview.svg", before) }
     match occupant {
-      :nothing | :picture | :write_only | :read_only => expect_saved(outcome)
+      :nothing | :picture | :write_only => expect_saved(outcome)
+      :read_only => expect_failed_save(outcome, pages_name, before)
       :folder | :link | :pipe => {
         expect outcome.exit_code == 0 and outcome.stderr == ""
         kept = before.names.first_where(((name, _)) => name == pages_path) else panic("no pages")
         expect snapshot().names.has(kept)
       }
     }
+  })
+}
+
+test "write-protected pages fail a run in the same way with or without a paper" with scenarios {
+  other = each(Occupant.nothing, :picture)
+  with_tool(() => {
+    occupy(three_names, [other, other, :read_only])
+    before = snapshot()
+    outcome = run_command("torchon out {small_strip}")
+    expect_failed_save(outcome, pages_name, before)
+    expect outcome == run_command("torchon out {small_strip} --paper a4")
   })
 }
 
@@ -666,6 +678,9 @@ test "a ground with the pages' name is neither overwritten nor removed" with sce
     expect run_command("{pages_path} out --paper a4") == CommandResult { exit_code: 2, stderr }
     expect run_command("{pages_path} out").exit_code == 0
     expect read_file(pages_path) == torchon
+
+    file_details.chmod("out/pin-pages.html", 0o444) catch e { panic("{e}") }
+    expect run_command("{pages_path} out {small_strip}").exit_code == 0
   })
 }
 

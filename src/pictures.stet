@@ -19,6 +19,7 @@ pub fn save(folder: io.Folder, first: Picture, second: Picture, third: Third) {
         })
       })
       :remove(name) => {
+        check_replaceable(folder, name)
         with_undo(folder, [first.name, name], () => commit_both(first_draft, second_draft))
       }
       :leave => with_undo(folder, [first.name], () => commit_both(first_draft, second_draft))
@@ -45,6 +46,16 @@ fn with_draft(folder: io.Folder, picture: Picture, finish: fn(PendingFile) fails
 
     finish(draft)
   })
+}
+
+// Fails for a write-protected file, just as saving over it would.
+fn check_replaceable(folder: io.Folder, name: Str) {
+  match FileControl.check_write_access_in(folder.handle, name, true) {
+    :done => {}
+    :failed(reason) => fail folder.error(name, reason)
+    // An old system can't be asked, so this begins a save and drops it.
+    :unsupported => file_changes.with_uncommitted_file_in(folder, name, SaveOptions {}, _ => {})
+  }
 }
 
 // Sets files aside while `replace` runs. It puts them back if that fails, and otherwise removes

@@ -28,3 +28,15 @@ test "a failure at any step changes nothing, until the second picture is in plac
   for name in new_names { expect folder.read_text(name) == "new {name}" }
   expect Fs.changes_tried - earlier_steps < most_steps
 }
+
+test "a write-protected file is noticed even if the system can't be asked" {
+  folder = io.Folder.open_or_create("out")
+  folder.save("plain", "old")
+  folder.save("kept", "old", mode: 0o444)
+
+  FileControl.check_write_access_in.answer_next(:unsupported)
+  check_replaceable(folder, "plain")
+  FileControl.check_write_access_in.answer_next(:unsupported)
+  expect check_replaceable(folder, "kept") fails io.Error { reason: :denied, .. }
+  expect folder.list_names("") == ["kept", "plain"]
+}
