@@ -24,6 +24,9 @@ pub data Stitch { name: Text, place: Point, moves: List<Move>, targets: [Point; 
 // The millimeters from one column to the next, and from one row to the next.
 pub data Spacing { across: F64, down: F64 }
 
+// Whether the pins are worked down the diagonals, or across the lace.
+pub type Order = diagonal | rows
+
 // What the lacemaker wrote. Whether it makes lace is for the mesh module to say.
 pub data Ground {
   name: Text = "Lace ground",
@@ -35,6 +38,7 @@ pub data Ground {
   edge: Edge = [:twist, :twist, :pin],
   colors: Colors = colors.by_pair(),
   grid: Spacing = Spacing { across: 5.0, down: 5.0 },
+  order: Order = :diagonal,
 }
 
 // The whole millimeters in this many repeats.
@@ -115,7 +119,11 @@ fn Draft.read_line(edit self, words: [Str]) {
   }
 
   if keyword == "stitch" { return @add_stitch(parse_stitch(words)) }
-  if @settings_seen.has(keyword) { fail Mistake { message: "there's already a {keyword} line" } }
+  if @settings_seen.has(keyword) {
+    article = if keyword == "order" { "an" } else { "a" }
+    fail Mistake { message: "there's already {article} {keyword} line" }
+  }
+
   @settings_seen.add(keyword)
   match words {
     ["name", _, ..] => @ground.name = words[1..].join(" ")
@@ -126,6 +134,7 @@ fn Draft.read_line(edit self, words: [Str]) {
     ["edge", letters] => @ground.edge = parse_edge(letters)
     ["colors", _, ..] => @ground.colors = parse_colors(words[1..])
     ["grid", sizes] => @ground.grid = parse_spacing(sizes)
+    ["order", word] => @ground.order = Order.from_name(word) else fail expected(keyword)
     else => fail expected(keyword)
   }
 
@@ -145,6 +154,7 @@ fn expected(keyword: Str) -> Mistake {
     "edge" => "edge TWISTS"
     "grid" => "grid ACROSS,DOWN"
     "colors" => "colors COLOR COLOR ..."
+    "order" => "order rows, or order diagonal"
     "stitch" => "stitch NAME at X,Y MOVES to X,Y X,Y"
     else => return Mistake { message: "a line can't begin with {keyword}" }
   }

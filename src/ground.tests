@@ -37,6 +37,12 @@ test "reads the grid's spacing, which may be one number for both ways" {
   expect parse("grid 3\n{rest}").grid == Spacing { across: 3.0, down: 3.0 }
 }
 
+test "reads the order, which is diagonal without a line" {
+  rest = "tile 1,1\nstitch a at 0,0 C to 0,1 1,0"
+  expect parse("order rows\n{rest}").order == :rows
+  expect parse("{rest}\norder diagonal").order == :diagonal and parse(rest).order == :diagonal
+}
+
 // The repeats and the millimeters that a length line gives, wherever it is in the file.
 fn sized(length: Int, rows: Int, spacing: Str) -> (Int, Int) {
   ground = parse("length {length}\ntile 1,{rows}\nstitch a at 0,0 C to 0,1 1,0\ngrid 7,{spacing}")
@@ -71,6 +77,10 @@ test refusal {
   "length 50 cm"                 => "line 1: expected: length MILLIMETERS"
   "length 5\nrepeats 2"          => "line 2: there can't be both a length line and a repeats line"
   "repeats 2\nlength 5"          => "line 2: there can't be both a length line and a repeats line"
+  "order columns"                => "line 1: expected: order rows, or order diagonal"
+  "order"                        => "line 1: expected: order rows, or order diagonal"
+  "order rows diagonal"          => "line 1: expected: order rows, or order diagonal"
+  "order rows\norder rows"       => "line 2: there's already an order line"
   "grid 0"                       => `line 1: "0" should be from 0.1 to 1,000,000 millimeters`
   "grid 1,nan"                   => `line 1: "nan" should be from 0.1 to 1,000,000 millimeters`
   "colors"                       => "line 1: expected: colors COLOR COLOR ..."

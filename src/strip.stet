@@ -4,6 +4,7 @@ import ./ground { Edge, Ground, Stitch, is_circle, sends, index_at }
 import ./mesh { Flaw, Mesh, Visit }
 import ./moves { Move }
 import ./order { Feed }
+import ./rows
 
 const most_pins = 100_000
 
@@ -140,8 +141,15 @@ pub fn Strip.new(ground: Ground) -> Strip {
 
   if steps.size != pins { panic("the pins were miscounted") }
 
-  worked = order.find(steps.size, feeds_along(lanes)) catch circle {
+  // The search for the diagonal order is also what finds a circle.
+  feeds = feeds_along(lanes)
+  diagonal = order.find(steps.size, feeds) catch circle {
     fail Flaw.circular(circle.steps.map(step => name_of(steps[step], mesh.stitches)))
+  }
+
+  worked = match ground.order {
+    :diagonal => diagonal
+    :rows => rows.find(steps.map(step => step.place), feeds)
   }
 
   Strip { steps, lanes, order: worked, stitches: mesh.stitches, edge: ground.edge }

@@ -20,6 +20,12 @@ test "a narrow strip of torchon turns at both edges, and is worked in diagonal r
   ]
 }
 
+test "in rows, 40 pairs of torchon finish each row before the next" {
+  ground = samples.sketch("2,2", ["a 0,0 -1,1 1,1", "b 1,1 0,2 2,2"])
+  strip = Strip(Ground { ..ground, pairs: 40, repeats: 30, order: :rows })
+  expect strip.order.map(step => (strip.steps[step].place.y, strip.steps[step].place.x)).is_sorted()
+}
+
 // The stitch that the ground's file puts at this place, in whichever tile.
 fn stitch_at(ground: Ground, place: Point) -> Stitch {
   ground.stitches.first_where(stitch => {
@@ -59,6 +65,31 @@ fn expect_follows(ground: Ground, strip: Strip) {
   }
 }
 
+// Looks at the next pin of every pair, and works the best of those that have all their pairs.
+fn model_rows(strip: Strip) -> List<Size> {
+  var ahead = strip.lanes.map(lane => lane.steps.reversed()), worked = List<Size>()
+  loop {
+    next = ahead.filter_map(steps => steps.last())
+    ready = next.filter(
+      index => strip.steps[index].work == :turn or next.count(other => other == index) == 2
+    )
+    best = ready.min_by(index => (strip.steps[index].place.y, strip.steps[index].place.x))
+      else return worked
+    worked.push(best)
+    for edit steps in ahead { steps.retain(index => index != best) }
+  }
+}
+
+// The strip is sound as it is, and so is the same one in rows.
+fn expect_follows_both_ways(ground: Ground, strip: Strip) {
+  expect_follows(ground, strip)
+
+  level = Strip(Ground { ..ground, order: :rows })
+  expect_follows(ground, level)
+  expect level.steps == strip.steps and level.lanes == strip.lanes
+  expect level.order == model_rows(strip)
+}
+
 fn is_sent(ground: Ground, from: Point, to: Point) -> Bool {
   stitch = stitch_at(ground, from)
   stitch.targets.any(target => target.minus(stitch.place) == to.minus(from))
@@ -70,7 +101,7 @@ test "each ground that comes with the program makes a strip of any size" {
   for sample in samples.all() {
     ground = Ground { ..sample, pairs, repeats }
     strip = Strip(ground)
-    expect_follows(ground, strip)
+    expect_follows_both_ways(ground, strip)
     expect strip.steps.all(step => 0 <= step.place.y < ground.repeats * ground.tile.y)
   }
 }
@@ -79,7 +110,7 @@ test "a pair may go up the pillow for a step" {
   sheared =
     samples.sketch("2,4", ["a 0,0 1,-1 -1,3", "b 1,3 2,2 0,6", "c 0,2 1,1 -1,5", "d 1,1 2,0 0,4"])
   ground = Ground { ..sheared, pairs: each(2..9), repeats: each(1, 2) }
-  expect_follows(ground, Strip(ground))
+  expect_follows_both_ways(ground, Strip(ground))
 }
 
 // The same mesh on paper that's ten times as fine, with each pin nudged and the stitches listed in
@@ -111,7 +142,7 @@ test "a good mesh is still good with its pins nudged" (seed: u64, pairs: Width) 
   var rng = random.new(seed)
   sample = rng.choice(samples.all()) else panic("there are no samples")
   ground = Ground { ..nudged(sample, edit rng), pairs, repeats: 1 + rng.below(2) }
-  expect_follows(ground, Strip(ground))
+  expect_follows_both_ways(ground, Strip(ground))
 }
 
 test "the longest strip that fits is made, and the next is refused" {
@@ -200,7 +231,7 @@ test "every small mesh is refused or makes a sound strip" {
       continue
     }
 
-    expect_follows(ground, strip)
+    expect_follows_both_ways(ground, strip)
     accepted += 1
   }
 
