@@ -38,6 +38,18 @@ any that it made above it. If only printing the sheet fails, the new pictures st
   some new, or the old pattern, the old pages or an unfinished picture under a hidden name.
 - Two runs that save different laces in one folder at the same moment can leave a picture each.
 
+## Working in rows
+
+    tmp/lace grounds/torchon.lace out/torchon --pairs 40 --order rows
+
+The usual order, `--order diagonal`, runs far down the left edge before it finishes the top row. On a
+roller pillow, `--order rows` keeps the work level. Of the pins whose pairs have come to them, it takes
+the highest, and of those in one row the leftmost. A turn is a pin like any other. Where a pair weaves
+back to the left, as in cloth, that row still has to be worked from the right.
+
+The sheet, the pattern and its pages get the new numbers. The pins' places, letters and key, the preview,
+where each thread ends and how much to wind stay the same. It works with every other option.
+
 ## A piece made to measure
 
     tmp/lace grounds/cloth.lace out/cloth --length 500 --paper a4
@@ -98,6 +110,7 @@ also go sideways, or up for a while. The moves are letters, in either case:
 | `pairs 14` | The strip's width. `--pairs` overrides it | 12 |
 | `repeats 4` | Its length in tiles. `--repeats` or `--length` overrides it | 6 |
 | `length 500` | Its length in millimeters, in place of `repeats`. Either option overrides it, but they can't both be given | None |
+| `order rows` | The order of work, `diagonal` or `rows`. `--order` overrides it | `diagonal` |
 | `edge TTpTT` | What an outermost pair does at the pin where it turns back | `TTp` |
 | `grid 4.5,4` | Millimeters between columns, and between rows. One number sets both | 5 |
 | `colors red ivory #c0ffee` | The threads' colors from the left, repeated as needed. `--colors` overrides it | Nine colors, one for each pair in turn |

@@ -2,7 +2,7 @@
 import cli
 import io
 import system
-import ./ground { Ground, Length, Pairs, Repeats }
+import ./ground { Ground, Length, Order, Pairs, Repeats }
 import ./pages { Paper }
 import ./pattern
 import ./pictures { Picture, Third }
@@ -21,9 +21,12 @@ data Options {
   length: Length?,    // or how many millimeters, which also says how much thread to wind
   colors: Text?,      // the threads' colors from the left, as in red,ivory,#c0ffee
   paper: Paper?,      // also save pin-pages.html, to print on this paper
+  order: Order?,      // work the pins diagonally, which is the default, or across in rows
 } where length is none or repeats is none, "--length and --repeats can't be used together"
 
-Options is cli.Cli { ground as "GROUND", folder as "FOLDER", paper as "--paper" }
+Options is cli.Cli {
+  ground as "GROUND", folder as "FOLDER", paper as "--paper", order as "--order"
+}
 
 const pages_name: Str = "pin-pages.html"
 
@@ -57,6 +60,7 @@ fn read_ground(options: Options) -> Ground {
   if options.pairs is some(pairs) { given.pairs = pairs }
   if options.repeats is some(repeats) { given = Ground { ..given, repeats, length: none } }
   if options.length is some(length) { given = given.made_to(length) }
+  if options.order is some(order) { given.order = order }
   if options.colors is some(list) {
     given.colors = ground.parse_colors(list.split(',').list()) catch e {
       fail Failure.bad_usage("--colors: {e}")

@@ -426,6 +426,215 @@ test "a length has the limit on pins that its repeats have" with scenarios {
   })
 }
 
+const red_and_ivory: Str = "--colors red,red,ivory,ivory"
+
+test "in rows the sheet goes across the lace" with scenarios {
+  stdout = """
+    Torchon ground
+    6 pairs, 2 repeats, 10 stitches, 4 turns
+
+    Pin  Pairs  Moves  Stitch
+      1  1-2    CTpCT  a
+      2  3-4    CTpCT  a
+      3  5-6    CTpCT  a
+      4  1      TTp    left turn
+      5  2-3    CTpCT  b
+      6  4-5    CTpCT  b
+      7  6      TTp    right turn
+      8  1-2    CTpCT  a
+      9  3-4    CTpCT  a
+     10  5-6    CTpCT  a
+     11  1      TTp    left turn
+     12  2-3    CTpCT  b
+     13  4-5    CTpCT  b
+     14  6      TTp    right turn
+
+    Thread  Ends at  Color
+         1        9  red
+         2       10  red
+         3        6  ivory
+         4        5  ivory
+         5       12  red
+         6       11  red
+         7        2  ivory
+         8        1  ivory
+         9        8  red
+        10        7  red
+        11        3  ivory
+        12        4  ivory
+
+    """
+  with_tool(() => {
+    expect run_command("torchon out --pairs 6 --repeats 2 --order rows {red_and_ivory}")
+      == CommandResult { stdout }
+  })
+}
+
+test "a line can ask for rows, and the option overrides it" with scenarios {
+  in_rows = """
+    Torchon ground
+    3 pairs, 2 repeats, 4 stitches, 4 turns
+
+    Pin  Pairs  Moves  Stitch
+      1  1-2    CTpCT  a
+      2  3      TTp    right turn
+      3  1      TTp    left turn
+      4  2-3    CTpCT  b
+      5  1-2    CTpCT  a
+      6  3      TTp    right turn
+      7  1      TTp    left turn
+      8  2-3    CTpCT  b
+
+    Thread  Ends at  Color
+         1        4  red
+         2        3  red
+         3        6  ivory
+         4        5  ivory
+         5        1  red
+         6        2  red
+
+    """
+  diagonal = """
+    Torchon ground
+    3 pairs, 2 repeats, 4 stitches, 4 turns
+
+    Pin  Pairs  Moves  Stitch
+      1  1-2    CTpCT  a
+      2  1      TTp    left turn
+      3  3      TTp    right turn
+      4  2-3    CTpCT  b
+      5  1-2    CTpCT  a
+      6  1      TTp    left turn
+      7  3      TTp    right turn
+      8  2-3    CTpCT  b
+
+    Thread  Ends at  Color
+         1        4  red
+         2        3  red
+         3        6  ivory
+         4        5  ivory
+         5        1  red
+         6        2  red
+
+    """
+  with_tool(() => {
+    write_file("level", "{torchon}order rows")
+    command = "level out --pairs 3 --repeats 2 {red_and_ivory}"
+    expect run_command(command) == CommandResult { stdout: in_rows }
+    expect run_command("{command} --order diagonal") == CommandResult { stdout: diagonal }
+  })
+}
+
+const honeycomb: Str = embed "../grounds/honeycomb.lace"
+
+test "a turn takes its place in the row like any other pin" with scenarios {
+  stdout = """
+    Honeycomb ground
+    6 pairs, 1 repeat, 7 stitches, 4 turns
+
+    Pin  Pairs  Moves    Stitch
+      1  1-2    CTTpCTT  a
+      2  5-6    CTTpCTT  a
+      3  1      TTpTT    left turn
+      4  2-3    CTTpCTT  c
+      5  4-5    CTTpCTT  b
+      6  6      TTpTT    right turn
+      7  3-4    CTTpCTT  d
+      8  1      TTpTT    left turn
+      9  2-3    CTTpCTT  f
+     10  4-5    CTTpCTT  e
+     11  6      TTpTT    right turn
+
+    Thread  Ends at  Color
+         1        1  ivory
+         2        2  ivory
+         3        3  gold
+         4        4  gold
+         5        5  gold
+         6        6  gold
+         7        7  ivory
+         8        8  ivory
+         9        9  ivory
+        10       10  ivory
+        11       11  gold
+        12       12  gold
+
+    """
+  with_tool(() => {
+    write_file("honeycomb", "{honeycomb}order diagonal")
+    expect run_command("honeycomb out --pairs 6 --repeats 1 --order rows")
+      == CommandResult { stdout }
+  })
+}
+
+const net: Str = embed "../grounds/half-stitch.lace"
+
+test "a piece made to measure can be worked in rows" with scenarios {
+  stdout = """
+    Half stitch net
+    4 pairs, 2 repeats, 6 stitches, 4 turns
+    20 mm long
+
+    Pin  Pairs  Moves  Stitch
+      1  1-2    CTp    a
+      2  3-4    CTp    a
+      3  1      Tp     left turn
+      4  2-3    CTp    b
+      5  4      Tp     right turn
+      6  1-2    CTp    a
+      7  3-4    CTp    a
+      8  1      Tp     left turn
+      9  2-3    CTp    b
+     10  4      Tp     right turn
+
+    Thread  Ends at  Wind cm  Color
+         1        1       34  red
+         2        7       34  ivory
+         3        6       34  ivory
+         4        4       34  gold
+         5        5       34  red
+         6        3       34  ivory
+         7        2       34  ivory
+         8        8       34  gold
+
+    Bobbins  Total cm  Color
+          2        68  red
+          4       136  ivory
+          2        68  gold
+
+    """
+  with_tool(() => {
+    write_file("net", net)
+    expect run_command("net out --pairs 4 --length 15 --paper a4 --order rows")
+      == CommandResult { stdout }
+
+    for name in ["pins.svg", pages_name] {
+      picture = read_file("out/{name}") else panic("there's no {name}")
+      expect reading.between(picture, "<circle cx='10' cy='0'", "</text>").ends_with(">2")
+    }
+  })
+}
+
+test "asking for the diagonal order changes nothing" with scenarios {
+  (line, option) = each(("order diagonal", ""), ("order rows", "--order diagonal"))
+  with_tool(() => {
+    write_file("asked", "{torchon}{line}")
+    outcome = run_command("asked out {small_strip} --paper a4 {option}")
+    expect outcome.exit_code == 0
+      and outcome == run_command("torchon plain {small_strip} --paper a4")
+    expect three_names.all(name => read_file("out/{name}") == read_file("plain/{name}"))
+  })
+}
+
+test "a wrong order in the file is a mistake, even if the option overrides it" with scenarios {
+  option = each("", "--order rows")
+  with_tool(() => {
+    write_file("bad", "{torchon}order columns")
+    stderr = "lace: bad: line 9: expected: order rows, or order diagonal\n"
+    expect run_command("bad out {option}") == CommandResult { exit_code: 1, stderr }
+  })
+}
+
 test "a wrong option exits with 2" with scenarios {
   option = each(
     "--pairs 1",
@@ -436,6 +645,8 @@ test "a wrong option exits with 2" with scenarios {
     "--length 2.5",
     "--colors red,,blue",
     "--paper a3",
+    "--order columns",
+    "--order row",
     "--wide",
   )
   with_tool(() => {
