@@ -181,6 +181,12 @@ test "the pages of each sample join into its pattern" {
   }
 }
 
+test "in rows the pages have the pattern's new numbers" {
+  for sample in samples.all() {
+    expect_printable(Ground { ..sample, pairs: 45, order: :rows }.made_to(300), :a4)
+  }
+}
+
 type Zoom = Int where 1 <= it <= 20
 
 test "the pages join wherever the pins are" (seed: u64, zoom: Zoom, paper: Paper) {

@@ -293,6 +293,31 @@ test "the letters can be read wherever the pins are" (seed: u64) {
   expect_readable(ground)
 }
 
+// The key, the pairs' lines, and each pin's place, look and letters.
+fn without_numbers(ground: Ground) -> (Text, List<Text>, List<Text>) {
+  svg = draw(ground, Strip(ground))
+  lines = between(svg, "stroke-linejoin='round'>\n", "</g>").lines()
+  pins = marks_in(between(svg, "<g fill='#4a5563'>", "</g>"))
+  (
+    between(svg, "<g font-size='2.5'>", "</g>"),
+    lines.map(line => "{between(line, "d='M", "'").cut('M').0}"),
+    pins.map(pin => "{coordinates(pin.at)} {pin.look} {letters_in(pin.words)}").sorted(),
+  )
+}
+
+test "in rows the pattern has the sheet's new numbers, and is otherwise the same" (
+  seed: u64,
+  pairs: Width,
+  is_lettered: Bool,
+) {
+  plain = Ground { ..samples.distorted(seed), pairs, repeats: 3 }
+  ground = if is_lettered { Ground { ..with_many_kinds(plain), repeats: 1 } } else { plain }
+  level = samples.in_rows(ground)
+  expect without_numbers(level) == without_numbers(ground)
+  expect_same_as_sheet(level)
+  expect_readable(level)
+}
+
 test "a long number and its letters stay on the page" {
   grid = Spacing { across: each(0.5, 30.0), down: 30.0 }
   for sample in samples.all() {

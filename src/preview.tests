@@ -285,3 +285,20 @@ test "a cross in a tight bend shows its upper thread" {
   pin = drawing.spot(ground, strip.steps[strip.order[2]].place)
   expect looking.thread_seen(draw(ground, strip, traced), printed, pin) == 2
 }
+
+fn expect_same_in_rows(ground: Ground) {
+  (diagonal, level) = (Strip(ground), samples.in_rows(ground))
+  strip = Strip(level)
+  expect draw(level, strip, tracing.follow(strip))
+    == draw(ground, diagonal, tracing.follow(diagonal))
+}
+
+test "the preview is the same in rows, byte for byte" (seed: u64, pairs: Width) {
+  set_time_limit(120s)
+  expect_same_in_rows(Ground { ..samples.distorted(seed), pairs: pairs + 1, repeats: 1 })
+}
+
+test "a wide preview is the same in rows, whether it settles or is a diagram" {
+  set_time_limit(120s)
+  expect_same_in_rows(rose_of(each("CTT", "CTTT")))
+}

@@ -14,6 +14,8 @@ pub fn read(text: Str) -> Ground {
 // Every ground that comes with the program.
 pub fn all() -> List<Ground> { files.map(((_, text)) => read(text.utf8_lossy())) }
 
+pub fn in_rows(ground: Ground) -> Ground { Ground { ..ground, order: :rows } }
+
 // A tile of half stitches, each given as "NAME PLACE TARGET TARGET".
 pub fn sketch(tile: Str, stitches: [Str]) -> Ground {
   var text = "tile {tile}\n"

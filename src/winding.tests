@@ -47,3 +47,15 @@ test "each bobbin gets what its way on the pattern calls for" (seed: u64, pairs:
     expect -0.001 <= 10.0 * F64(winds[thread]) - (1.5 * way + 300.0) < 9.999
   }
 }
+
+// Where each thread ends, and how much of it to wind.
+fn threads_of(ground: Ground) -> (List<Size>, List<Int>) {
+  strip = Strip(ground)
+  traced = tracing.follow(strip)
+  (traced.ends(), centimeters(ground, strip, traced))
+}
+
+test "each thread has the same end and length in rows" (seed: u64, pairs: Width) {
+  ground = Ground { ..samples.distorted(seed), pairs, repeats: 5 }
+  expect threads_of(samples.in_rows(ground)) == threads_of(ground)
+}
