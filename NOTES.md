@@ -59,6 +59,8 @@ None.
   are joined through it.
 - The key goes on the pattern's last page, below or beside the lace, if all of it fits there. Otherwise
   it has pages of its own, which say `Key` in place of a row and column, and count toward the 200.
+- The numbers take different room in the two orders, so their size and the count of pages can differ. If
+  rows alone would pass 200 pages, the pages' numbers and dots shrink until they fit, and pins.svg's don't.
 - Only a plain file counts as old pages, so a run without `--paper` also leaves a pipe or a device alone.
 - Old pages count as write-protected just when a run with `--paper` couldn't replace them for that reason.
   A run without `--paper` then exits with 3, names them, and changes nothing.

@@ -24,6 +24,7 @@ pub fn Numbering.new(
   strip: Strip,
   lanes: [List<Spot>],
   labels: [Text],
+  largest_font: F64,
 ) -> Numbering {
   pairs = List.filled_by(lanes.size, pair => Subject {
     label: "{pair + 1}",
@@ -41,7 +42,7 @@ pub fn Numbering.new(
   var longest = 3
   for label in labels { longest = max(longest, label.size) }
 
-  var font_size = min(2.0, 0.9 * drawing.shortest_step(ground) / F64(longest))
+  var font_size = min(largest_font, 0.9 * drawing.shortest_step(ground) / F64(longest))
   loop {
     if fit(pairs, pins, font_size) is some(numbering) { return numbering }
     font_size *= 0.9

@@ -11,6 +11,9 @@ import ./strip { Strip }
 
 const most_pages = 200
 
+// By then the longest number takes less room than its pin's dot did at first.
+const most_shrinks = 30
+
 // The overlap and the margins have to be 10, and have a little more for a printer's rounding.
 const least_overlap = 11
 
@@ -36,6 +39,32 @@ pub TooManyPages is Shown {
 
 pub fn draw(ground: Ground, strip: Strip, paper: Paper) -> Text {
   pricking = Pricking(ground, strip)
+  pages = pages_of(pricking, paper) catch too_many {
+    if ground.order == :diagonal or not fits_diagonally(ground, paper) { fail too_many }
+    with_smaller_numbers(ground, strip, paper, pricking.font_size)
+  }
+
+  document(ground.name, sheet.summary(ground, strip), pages, paper)
+}
+
+fn fits_diagonally(ground: Ground, paper: Paper) -> Bool {
+  diagonal = Ground { ..ground, order: :diagonal }
+  _ = pages_of(Pricking(diagonal, Strip(diagonal)), paper) catch _ { return false }
+  true
+}
+
+// Rows can put longer numbers at the lace's edge, which mustn't be what gets it refused.
+fn with_smaller_numbers(ground: Ground, strip: Strip, paper: Paper, usual_font: F64) -> List<Page> {
+  var font_size = usual_font
+  for _ in 0..most_shrinks {
+    font_size *= 0.9
+    return pages_of(Pricking(ground, strip, font_size), paper) catch _ { continue }
+  }
+
+  fail TooManyPages {}
+}
+
+fn pages_of(pricking: Pricking, paper: Paper) -> List<Page> {
   plan = Plan(pricking, paper)
   var pages = List<Page>()
   for row in 0..plan.rows.count() {
@@ -55,7 +84,7 @@ pub fn draw(ground: Ground, strip: Strip, paper: Paper) -> Text {
   }
 
   if pages.size > most_pages { fail TooManyPages {} }
-  document(ground.name, sheet.summary(ground, strip), pages, paper)
+  pages
 }
 
 data Page { place: Text, body: Html }

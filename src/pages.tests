@@ -241,6 +241,34 @@ test "200 pages are the most" {
   expect sections_of(tall.made_to(49_700), :a4) fails TooManyPages {}
 }
 
+// Each pin's place and number.
+fn pins_in(svg: Str) -> List<Text> {
+  marks_in(between(svg, "<g fill='#4a5563'>", "</g>"))
+    .map(pin => "{coordinates(pin.at)} {pin.words}")
+}
+
+// Only in rows does the left edge reach pin 100, and a second column of pages would make 222.
+test "longer numbers in rows don't take a pattern past the most pages" {
+  (across, font_size) = each((14.15, 2.0), (14.2, 1.8), (14.23, 1.8), (14.29, 1.62))
+  diagonal = Ground { ..samples.read("{torchon}grid {across},1500"), repeats: 9 }
+  level = samples.in_rows(diagonal)
+  parts = sections_of(level, :a4).map(section => read_part(section))
+  expect sections_of(diagonal, :a4).size == 111 and parts.size == 111
+  expect_joins(parts)
+  expect Set.of(parts.flat_map(part => pins_in(part.svg)))
+    == Set.of(pins_in(pattern.draw(level, Strip(level))))
+
+  expect measure(parts[0].svg, "font-size") == font_size
+  for line in parts.flat_map(part => numbered_in(part.svg)) {
+    expect parts.any(part => part.holds(area_of(printed_number(line, font_size))))
+  }
+}
+
+test "a pattern with too many pages in both orders is refused in rows" {
+  level = Ground { ..samples.read("{torchon}grid 14.31,1500"), repeats: 9, order: :rows }
+  expect sections_of(level, :a4) fails TooManyPages {}
+}
+
 test "a pattern with more pages than could be counted is refused" {
   ground = samples.sketch("1000000,1000000", [
     "a 0,0 -500000,500000 500000,500000",

@@ -58,19 +58,19 @@ pub type Pricking {
   lanes: List<List<Spot>>,
   pairs: List<Number>,
   pins: List<Pin>,
-  font_size: F64,
+  pub readonly font_size: F64,
   pub readonly key: Key,
 }
 
 data Pin { at: Spot, dot: Dot, number: Number }
 data Number { middle: Spot, words: Text }
 
-pub fn Pricking.new(ground: Ground, strip: Strip) -> Pricking {
+pub fn Pricking.new(ground: Ground, strip: Strip, largest_font: F64 = 2.0) -> Pricking {
   lanes = strip.lanes.map(lane => drawing.lane_spots(ground, strip, lane))
   key = Key(strip)
   kinds = strip.order.map(step => key.captions[caption(strip, strip.steps[step])])
   labels = List.filled_by(kinds.size, done => "{done + 1}{kinds[done].letter else ""}")
-  numbers = Numbering(ground, strip, lanes, labels)
+  numbers = Numbering(ground, strip, lanes, labels, largest_font)
   pairs =
     List.filled_by(lanes.size, pair => Number { middle: numbers.pairs[pair], words: "{pair + 1}" })
   pins = List.filled_by(kinds.size, done => Pin {
