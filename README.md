@@ -141,7 +141,9 @@ Proved:
 - Each pair goes from pin to pin only by ways that the file gives, for as many tiles as were asked
   for. Each stitch has the moves that the file gives for its place.
 - The working order has each of the strip's pins once, and none comes before a pin that one of its
-  pairs comes from.
+  pairs comes from. That holds in both orders.
+- In rows, no pin is worked while another that's ready is higher, or on its left in the same row. The
+  work in rows never runs out of ready pins before the strip is done.
 - A ground in which stitches wait for each other in a circle is never accepted, however large the
   circle is, and even if it's outside the strip.
 - Working a stitch swaps the threads just as its crosses and twists say, and moves no others.

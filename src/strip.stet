@@ -110,6 +110,11 @@ pub fn Strip.new(ground: Ground) -> Strip {
     result.stitches == ground.stitches and result.edge == ground.edge
   }
 
+  // In rows, no pin is worked while one that's higher, or on its left in the same row, is ready.
+  claim if succeeds and ground.order == :rows {
+    rows.is_level(result.order, result.steps.map(step => step.place), feeds_along(result.lanes))
+  }
+
   // A ground with a circle is refused, even if the circle is beyond the strip's edges.
   claim every places: List<Point> {
     if is_circle(ground, places) { fails }
@@ -270,6 +275,12 @@ fn feeds_along(lanes: [Lane]) -> List<Feed> {
   claim every lane in lanes {
     every i in 1..lane.steps.size {
       result.has(Feed { from: lane.steps[i - 1], to: lane.steps[i] })
+    }
+  }
+
+  claim every feed in result {
+    any lane in lanes {
+      any i in 1..lane.steps.size { feed.from == lane.steps[i - 1] and feed.to == lane.steps[i] }
     }
   }
 
