@@ -177,8 +177,8 @@ Only tested:
 - That no two pins share a place, so that a pair only turns where its partner is beyond the edge.
 - That a stitch's two pairs leave by different ways, the left pair by the left one, and which thread
   is on top in a cross or a twist.
-- That a failed save changes nothing. The tests put files, folders, links and pipes in the pictures'
-  places, fill the disk, and fail each step in turn.
+- That a failed save changes nothing, and that write-protected pictures are kept. The tests put files,
+  folders, links and pipes in the pictures' places, fill the disk, and fail each step in turn.
 - Reading the file, giving the right reason for a refusal, and writing the sheet.
 - That the pictures show the same lace as the sheet. The tests read all three back from their text,
   for the five grounds, and for their meshes with random moves. In the pattern they compare each
@@ -186,6 +186,8 @@ Only tested:
   each thread has to pass the same threads as on the sheet, in order, over or under, and no others.
 - A piece's length, against whole-number arithmetic, and the amounts to wind, against numbered bobbins
   that are worked by the sheet and measured on the pattern.
+- That rows give the same lace as the diagonal order: the same preview, byte for byte, and the same
+  pins, letters, key, ends and amounts to wind. Also that their numbers don't take a pattern past 200 pages.
 - That the pages join into the pattern. The tests read each page back, and compare its pins, numbers
   and lines with pins.svg, its marks with its neighbors', and the key. A script has Chromium print them,
   and measures the count, size, scale and margins of its pages. No other browser has been tried.
