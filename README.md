@@ -129,39 +129,37 @@ the mesh is reported first.
 
 ## What's proved, and what's only tested
 
-The proofs start from the ground as it has been read, and end at the strip and its threads, before
-they're written out. Of the pages, they only cover the arithmetic of cutting. They say nothing of a run
-that panics.
+The proofs cover working out the lace. Reading the file, applying the options, writing the sheet and
+drawing the pictures are only tested. The proofs say nothing of a run that panics, and don't show that a
+good ground is accepted. Here a pair means a position on the pillow, whichever threads lie in it.
 
 Proved:
 
-- Every stitch takes exactly two pairs in and sends two out, in the tile and in the strip. A stitch
-  is on the way of the two neighboring pairs that it names, once each, and of no other. A turn is on
-  the way of one outermost pair.
-- Each pair goes from pin to pin only by ways that the file gives, for as many tiles as were asked
+- Every stitch takes exactly two pairs in and sends two out, in the tile and in the strip. In the strip
+  they're two neighboring pairs, and each comes to it once. A turn takes one outermost pair.
+- Each pair goes from pin to pin only by ways that the file gives, for as many repeats as were asked
   for. Each stitch has the moves that the file gives for its place.
-- The working order has each of the strip's pins once, and none comes before a pin that one of its
-  pairs comes from. That holds in both orders.
-- In rows, no pin is worked while another that's ready is higher, or on its left in the same row. The
-  work in rows never runs out of ready pins before the strip is done.
+- In both orders, every pin is worked once, and only after the pins that its pairs come from.
+- In rows, the next pin is always the highest of those whose pairs have come to them, and of those in
+  one row the leftmost.
 - A ground in which stitches wait for each other in a circle is never accepted, however large the
   circle is, and even if it's outside the strip.
 - Working a stitch swaps the threads just as its crosses and twists say, and moves no others.
 - Each thread ends where it would if every pin were worked in order, with its own pairs and moves.
   The same threads that start the strip reach its end, each once.
-- The threads that are counted at each pin are those that lie in its pairs by then. Measuring their
-  ways is only tested.
-- The repeats that are chosen for a length are the fewest whose length, as the sheet gives it, reaches
-  it. Working that figure out from the grid is only tested.
-- The rows of pages reach the pattern's height, and the columns its width, with none to spare. Anything
-  that's no larger than the overlap is whole in some row and column. Measuring the pattern and its
-  numbers, and drawing each page's part, are only tested.
+- For the amount to wind, the right threads are found at each pin, even after they change pairs.
+  Measuring from pin to pin, and the amount itself, are only tested.
+- A length gets the fewest repeats for which the sheet's `mm long` is at least what was asked for.
+  Working that figure out from the grid is only tested.
+- There are just enough rows and columns of pages to cover the pattern, and anything that's no larger
+  than their overlap fits whole on one of them. It's only tested that the pattern is measured rightly,
+  and that the overlap is at least 10 mm, and large enough for any pin with its number.
 - Nothing is saved until the ground has been accepted, and its preview and any pages have been drawn.
 
 Checked on every run:
 
-- Neighboring pairs come to the stitches that they share in the same order. The first two proofs rest
-  on this check, and the program panics if it fails. No ground is known to fail it.
+- Neighboring pairs come to the stitches that they share in the same order. The proofs about the strip
+  rest on this check, and the program panics if it fails. No ground is known to fail it.
 - A strip has just as many pins as were counted before it was made, or the program panics. So none has
   more than 100,000.
 - The middle lines of the preview's threads meet only at the crossings that were laid out, and do
@@ -179,7 +177,7 @@ Only tested:
   is on top in a cross or a twist.
 - That a failed save changes nothing, and that write-protected pictures are kept. The tests put files,
   folders, links and pipes in the pictures' places, fill the disk, and fail each step in turn.
-- Reading the file, giving the right reason for a refusal, and writing the sheet.
+- That a refusal gives the right reason, and that the usual order runs down the diagonals.
 - That the pictures show the same lace as the sheet. The tests read all three back from their text,
   for the five grounds, and for their meshes with random moves. In the pattern they compare each
   pin's number, its moves in the key, each pair's number and line, and the ruler. In the preview,
