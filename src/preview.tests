@@ -151,6 +151,55 @@ test "each line of color lies on a wider outline, which parts it from the thread
   }
 }
 
+// WCAG 2's contrast ratio, of two colors as SVG writes them.
+fn contrast_seen(one: Str, other: Str) -> F64 {
+  lights = [one, other].map(code => {
+    var light = 0.05
+    for i, weight in [0.2126, 0.7152, 0.0722] {
+      level = F64(code[1 + 2 * i..3 + 2 * i].parse_digits(16) else panic("{code} isn't a color"))
+      share = level / 255.0
+      light += weight
+        * if level <= 10.0 { share / 12.92 } else { ((share + 0.055) / 1.055).pow(2.4) }
+    }
+
+    light
+  })
+
+  max(lights[0] / lights[1], lights[1] / lights[0])
+}
+
+test "the tests' measure of contrast gives the well-known figures" {
+  figures = ["#000000", "#767676", "#ff0000", "#0000ff"].map(code => contrast_seen(code, "#ffffff"))
+  expect figures.map(figure => figure.to_fixed(2)) == ["21.00", "4.54", "4.00", "8.59"]
+}
+
+// The colors of a whole thread, or of its parts that lie on top.
+data Paint { thread: Text, outline: Text, background: Text }
+
+const cloth: Str = embed "../grounds/cloth.lace"
+
+fn paints_of(chosen: colors.Colors) -> List<Paint> {
+  ground = Ground { ..samples.read(cloth), pairs: 2, repeats: 1, colors: chosen }
+  strip = Strip(ground)
+  svg = draw(ground, strip, tracing.follow(strip))
+  paths = svg.split('<').filter(tag => tag.starts_with("path"))
+  expect paths.size == 16
+  paths.chunks(2).map(strand => Paint {
+    thread: reading.attribute(strand[1], "stroke"),
+    outline: reading.attribute(
+      if strand[0].contains(" stroke=") { strand[0] } else { svg },
+      "stroke",
+    ),
+    background: reading.attribute(svg, "fill"),
+  })
+}
+
+test "a black thread stands out from its outline" {
+  for paint in paints_of([:named(:black)]) {
+    expect contrast_seen(paint.thread, paint.outline) >= 3.0
+  }
+}
+
 // The rose mesh, with the same moves at every stitch.
 fn rose_of(letters: Str) -> Ground {
   var rose =
