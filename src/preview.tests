@@ -200,6 +200,34 @@ test "a black thread stands out from its outline" {
   }
 }
 
+fn expect_visible(chosen: colors.Colors) {
+  for index, paint in paints_of(chosen) {
+    expect paint.thread == chosen[index % 4 % chosen.size].code()
+    expect contrast_seen(paint.thread, paint.outline) >= 3.0
+    expect [paint.thread, paint.outline].any(code => contrast_seen(code, paint.background) >= 3.0)
+  }
+}
+
+test "every named color and every gray can be seen" {
+  names = colors.Named.all.map(named => colors.Color.named(named))
+  grays = List.filled_by(256, level => colors.Color.rgb(u32(level * 0x010101)))
+  for four in (names + grays).chunks(4) { expect_visible(copy four) }
+}
+
+test "any colors can be seen together" (seed: u64, named: colors.Named) {
+  var rng = random.new(seed)
+  coded = List.filled_by(3, _ => colors.Color.rgb(u32(rng.below(1 << 24))))
+  expect_visible(coded + [colors.Color.named(named)])
+}
+
+test "each named color but black has the dark outline, on the slate background" {
+  for named in colors.Named.all.filter(named => named != :black) {
+    for paint in paints_of([:named(named)]) {
+      expect paint.outline == "#10151f" and paint.background == "#27344b"
+    }
+  }
+}
+
 // The rose mesh, with the same moves at every stitch.
 fn rose_of(letters: Str) -> Ground {
   var rose =
