@@ -17,7 +17,9 @@ It prints the working order and where each thread ends, and saves two pictures i
   settle as if they were pulled taut, and are drawn thinner if they'd hide a crossing. If that isn't
   enough, or they'd cross anywhere that they aren't worked, as long plaits can, the whole strip is
   drawn as a diagram instead, with a straight braid at each pin. The preview is enlarged, for viewing
-  on a screen: its threads are always 1.1 mm thick, so its page can be meters wide.
+  on a screen: its threads are always 1.1 mm thick, so its page can be meters wide. A light thread has a
+  dark outline, and a dark thread a light one. Each has a WCAG contrast of at least 3 to 1 with its
+  outline, and one of the two has that with the background.
 
 With `--paper` it saves a third, **pin-pages.html**, which is the pattern cut into pages to print.
 
@@ -182,6 +184,7 @@ Only tested:
   for the five grounds, and for their meshes with random moves. In the pattern they compare each
   pin's number, its moves in the key, each pair's number and line, and the ruler. In the preview,
   each thread has to pass the same threads as on the sheet, in order, over or under, and no others.
+- The contrast of threads and outlines, for every named color, every gray, and random codes.
 - A piece's length, against whole-number arithmetic, and the amounts to wind, against numbered bobbins
   that are worked by the sheet and measured on the pattern.
 - That rows give the same lace as the diagonal order: the same preview, byte for byte, and the same

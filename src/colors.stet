@@ -1,4 +1,5 @@
 // The colors of threads.
+import colors { srgb_to_linear }
 
 pub table Named | rgb: u32 {
   white         | 0xffffff
@@ -27,12 +28,25 @@ pub Color is Shown {
   }
 }
 
-// As SVG writes it.
-pub fn Color.code(self) -> Text {
+fn Color.bits(self) -> u32 {
   match self {
-    :named(named) => "#{named.rgb.hex(6)}"
-    :rgb(rgb) => "#{rgb.hex(6)}"
+    :named(named) => named.rgb
+    :rgb(rgb) => rgb
   }
+}
+
+// As SVG writes it.
+pub fn Color.code(self) -> Text { "#{@bits().hex(6)}" }
+
+// WCAG's ratio, from 1 for colors that are equally light to 21 for black and white.
+pub fn Color.contrast(self, other: Color) -> F64 {
+  (ours, theirs) = (@luminance() + 0.05, other.luminance() + 0.05)
+  max(ours, theirs) / min(ours, theirs)
+}
+
+fn Color.luminance(self) -> F64 {
+  light = @bits().be_bytes()[1..].map(level => srgb_to_linear(F64(level) / 255.0))
+  0.2126 * light[0] + 0.7152 * light[1] + 0.0722 * light[2]
 }
 
 // Reads a name, or a code such as #c0ffee.

@@ -72,11 +72,12 @@ const fine_stops = List.filled_by(100, i => 0.005 + 0.01 * F64(i))
 // An unbroken line of color.
 data Stroke { thread: Int, width: F64, points: List<Spot>, bounds: Area }
 
-// In the order that they're painted. Each thread needs a color of its own.
+// In the order that they're painted. Each thread needs a color of its own. This leaves out the
+// outlines, which take their width from their group.
 fn strokes_in(svg: Str, sheet: Sheet) -> List<Stroke> {
   var strokes = List<Stroke>()
   for tag in svg.split('<') {
-    if not tag.starts_with("path") or not tag.contains(" stroke='") { continue }
+    if not tag.starts_with("path") or not tag.contains(" stroke-width='") { continue }
     color = attribute(tag, "stroke")
     thread = sheet.threads.find_where(row => row.color == color) else panic("no thread is {color}")
     path = attribute(tag, "d")

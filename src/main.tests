@@ -38,6 +38,39 @@ test "prints the working order, and where each thread ends" with scenarios {
   })
 }
 
+const cloth: Str = embed "../grounds/cloth.lace"
+
+test "dark threads keep their own colors" with scenarios {
+  stdout = """
+    Cloth and twist
+    3 pairs, 1 repeat, 4 stitches, 4 turns
+
+    Pin  Pairs  Moves  Stitch
+      1  1      TTp    left turn
+      2  1-2    CTCTp  out
+      3  2-3    CTCTp  out
+      4  3      TTp    right turn
+      5  3      TTp    right turn
+      6  2-3    CTCTp  back
+      7  1-2    CTCTp  back
+      8  1      TTp    left turn
+
+    Thread  Ends at  Color
+         1        1  black
+         2        2  black
+         3        3  #000080
+         4        4  #27344b
+         5        5  #606060
+         6        6  ivory
+
+    """
+  with_tool(() => {
+    write_file("cloth", cloth)
+    chosen = "black,black,#000080,#27344b,#606060,ivory"
+    expect run_command("cloth out {small_strip} --colors {chosen}") == CommandResult { stdout }
+  })
+}
+
 test "saves the pictures in a folder, which it makes" with scenarios {
   with_tool(() => {
     expect run_command("torchon new/folder").exit_code == 0

@@ -1,7 +1,7 @@
 // The preview: each thread in its color, passing over and under the others.
 import markup
 import vectors { vec2 }
-import ./colors
+import ./colors { Color }
 import ./curve { Curve }
 import ./diagram
 import ./drawing { Area, coordinates, label, number }
@@ -11,9 +11,13 @@ import ./tangles { Thread, hides_a_crossing, is_tangled }
 import ./tracing { Tracing }
 import ./weave { Pass }
 
-const background = "#27344b"
-const outline = "#10151f"
+const background = Color.rgb(0x27344b)
+const dark_outline = Color.rgb(0x10151f)
+const light_outline = Color.rgb(0xdfe5ef)
 const caption_ink = "#c9d3e3"
+
+// A thread needs this with its outline, and one of the two needs it with the background.
+const least_contrast = 3.0
 
 // However fine the lace is, a thread is shown this many millimeters thick.
 const shown_thickness = 1.1
@@ -80,7 +84,7 @@ pub fn draw(ground: Ground, strip: Strip, tracing: Tracing) -> Text {
   (thickness, places) = (layout.thickness, layout.places)
   var wholes = List<Html>(), bridges = List<Html>()
   for index, thread in layout.threads {
-    color = colors.of_thread(ground.colors, index).code()
+    color = colors.of_thread(ground.colors, index)
     whole = layout.strand(path(thread.curves, places), color)
     wholes.push("<g><title>Thread {index + 1}</title>{whole}</g>\n")
     bridges.push("{layout.strand(bridge_path(thread, places), color)}\n")
@@ -97,7 +101,7 @@ pub fn draw(ground: Ground, strip: Strip, tracing: Tracing) -> Text {
   page = Area { low: title_at, high: vec2(right, area.high.y) }.grown(2.0 * font_size)
   body: Html = """
     <g font-size='{number(font_size, places)}' fill='{caption_ink}'>{label(title_at, ground.name, places)}</g>
-    <g fill='none' stroke='{outline}' stroke-width='{number(layout.outline_width(), places)}' stroke-linejoin='round'>
+    <g fill='none' stroke='{dark_outline.code()}' stroke-width='{number(layout.outline_width(), places)}' stroke-linejoin='round'>
     {wholes}{bridges}</g>
 
     """
@@ -105,7 +109,7 @@ pub fn draw(ground: Ground, strip: Strip, tracing: Tracing) -> Text {
     "{ground.name}: threads",
     page,
     shown_thickness / thickness,
-    background,
+    background.code(),
     body,
     places,
   )
@@ -125,9 +129,16 @@ fn thickness_for(ground: Ground, threads: [List<Pass>]) -> F64 {
   )
 }
 
-// A dark outline, and the color on top of it.
-fn Layout.strand(self, path: Str, color: Str) -> Html {
-  "<path d='{path}'/><path d='{path}' stroke='{color}' stroke-width='{number(@thickness, @places)}' stroke-linecap='round'/>"
+// An outline, and the color on top of it. The outline is the group's dark one, unless the thread is
+// too dark to stand out from the background by itself.
+fn Layout.strand(self, path: Str, color: Color) -> Html {
+  outline: Html = if color.contrast(background) >= least_contrast {
+    "<path d='{path}'/>"
+  } else {
+    "<path d='{path}' stroke='{light_outline.code()}'/>"
+  }
+
+  "{outline}<path d='{path}' stroke='{color.code()}' stroke-width='{number(@thickness, @places)}' stroke-linecap='round'/>"
 }
 
 fn path(curves: [Curve], places: Size) -> Text {
