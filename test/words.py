@@ -1,6 +1,6 @@
 #!/usr/bin/env python3
 # Has a browser lay out the built program's pictures, and measures whether their words show whole.
-import html, json, os, pathlib, re, shutil, subprocess, sys
+import html, json, os, pathlib, re, shutil, string, subprocess, sys
 
 if not shutil.which("chromium"):
     pathlib.Path(os.environ["SKIP_FILE"]).write_text("there's no chromium")
@@ -14,6 +14,14 @@ grounds = [
     ("Torchon ground", "CT" * 80),
 ]
 
+# The widest line that a character can make has nothing else in it.
+characters = string.ascii_letters + string.digits + string.punctuation + "ÆŒŴЖШЩщǄꝎ𝖂Ⅷ—‱שس花🧵"
+grounds += [(character * count, "CT") for character in characters for count in (45, 150)]
+grounds += [("Plait", move * 400) for move in "CTLR"]
+
+# The browser's own choice, and the widest of the usual fonts.
+fonts = ["sans-serif", "DejaVu Sans"]
+
 # The text of each picture, and the words that it has to show.
 pictures = []
 for name, moves in grounds:
@@ -23,7 +31,7 @@ for name, moves in grounds:
     subprocess.run(command, check=True, capture_output=True)
     for file, wanted in [("pins.svg", [name, moves]), ("preview.svg", [name]), ("pin-pages.html", [name, moves])]:
         svg = re.search("<svg.*</svg>", pathlib.Path("out", file).read_text("utf-8"), re.S)[0]
-        pictures.append((file, svg, wanted))
+        pictures += [(file, svg.replace("sans-serif", font), wanted) for font in fonts]
 
 measure = """<script>
 const isWhole = text => {
