@@ -23,6 +23,18 @@ It prints the working order and where each thread ends, and saves two pictures i
 
 With `--paper` it saves a third, **pin-pages.html**, which is the pattern cut into pages to print.
 
+Every title and line of the key shows whole. The pattern and the preview get a wider page if they need
+it, and on the printed pages a long name is set smaller and the key's lines are broken. Viewers' fonts
+differ, so each character gets the room below, as a multiple of the font's size. That's enough for every
+capital of DejaVu Sans Bold. A line can only be cut off if its characters are wider than this on average.
+
+| Characters | In the key | In a title |
+|-|-|-|
+| `M W m w % @` | 1 | 1.25 |
+| Other capitals from A to Z, and `# & + < = > ^ ~` | 0.81 | 1.01 |
+| The rest of ASCII | 0.62 | 0.77 |
+| Any other character | | 1.96 |
+
 grounds/ has five grounds to start from. The exit code is 1 if the ground is refused, 2 for a wrong
 option or a file that can't be read, and 3 if the output can't be written.
 
@@ -192,6 +204,8 @@ Only tested:
 - That the pages join into the pattern. The tests read each page back, and compare its pins, numbers
   and lines with pins.svg, its marks with its neighbors', and the key. A script has Chromium print them,
   and measures the count, size, scale and margins of its pages. No other browser has been tried.
+- That titles and the key show whole. A script has Chromium measure them, in its own font and in
+  DejaVu Sans, for each visible ASCII character and some of the widest others.
 - That the letters and the key give each pin's moves without color, for up to 381 kinds of stitch.
 - That each number in the pattern, with its letter, is nearest to its own pin or pair, and touches no
   other. This and the preview are also tried with the pins moved about, on grids of many shapes.

@@ -1,6 +1,5 @@
 // What the two pictures share. Lengths are in millimeters, and y grows downward.
 import markup
-import unicode
 import vectors { Vec2, vec2 }
 import ./grid { Point }
 import ./ground { Ground }
@@ -79,16 +78,25 @@ pub fn label(at: Spot, words: Str, places: Size = 3) -> Html {
   "<text x='{number(at.x, places)}' y='{number(at.y, places)}' dy='0.35em'>{words}</text>\n"
 }
 
-// About how wide a line of text is, erring on the wide side.
+// The room for a line of text. Viewers' fonts differ, so this goes by a wide one. README.md gives
+// the figures.
 pub fn text_width(words: Str, font_size: F64) -> F64 {
-  0.62 * font_size * F64(unicode.display_width(words))
+  letters = words.char_list()
+  steps = letters.sum(letter => steps_wider(letter))
+  0.62 * font_size * F64(letters.size) + 0.19 * font_size * F64(steps)
 }
 
-// The same for words that may be all capitals, which are wider than the run of a text.
-pub fn capitals_width(words: Str, font_size: F64) -> F64 {
-  capitals = words.bytes.count(byte => byte is 'A'..='Z')
-  widest = words.bytes.count(byte => byte is 'M' | 'W')
-  text_width(words, font_size) + 0.19 * font_size * F64(capitals + widest)
+// A title may be bold, and made of nothing but the widest letters of their sorts.
+pub fn title_width(name: Str, font_size: F64) -> F64 { 1.25 * text_width(name, font_size) }
+
+// How much more room a character gets than a digit does.
+fn steps_wider(letter: Char) -> Int {
+  match letter {
+    'M' | 'W' | 'm' | 'w' | '%' | '@' => 2
+    'A'..='Z' | '#' | '&' | '+' | '<' | '=' | '>' | '^' | '~' => 1
+    ' '..='~' => 0
+    else => 5
+  }
 }
 
 // A whole SVG file, which prints `zoom` times as large as life. The page needs as many decimal

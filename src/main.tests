@@ -71,6 +71,34 @@ test "dark threads keep their own colors" with scenarios {
   })
 }
 
+test "a long name and a long plait are whole on the sheet" with scenarios {
+  (name, plait) = ("HONEYCOMB GROUND FROM GRANDMOTHER WOODWARD NO 12", "CT".repeat(80))
+  gap = " ".repeat(156)
+  stdout = """
+    {name}
+    3 pairs, 1 repeat, 2 stitches, 2 turns
+
+    Pin  Pairs  Moves{gap}  Stitch
+      1  1-2    {plait}p  a
+      2  1      TTp  {gap}  left turn
+      3  3      TTp  {gap}  right turn
+      4  2-3    CTpCT{gap}  b
+
+    Thread  Ends at  Color
+         1        1  red
+         2        2  red
+         3        6  red
+         4        5  red
+         5        4  red
+         6        3  red
+
+    """
+  with_tool(() => {
+    write_file("long", torchon.replace("Torchon ground", name).replace("0,0 CTpCT", "0,0 {plait}"))
+    expect run_command("long out {small_strip} --paper a4 --colors red") == CommandResult { stdout }
+  })
+}
+
 test "saves the pictures in a folder, which it makes" with scenarios {
   with_tool(() => {
     expect run_command("torchon new/folder").exit_code == 0

@@ -53,7 +53,7 @@ pub fn Numbering.new(
 // Half of the width and height that a number takes up. The tail of a J or a Q hangs below the rest.
 pub fn half_size(label: Str, font_size: F64) -> Spot {
   half_height = if label.has('J') or label.has('Q') { 0.56 } else { 0.4 }
-  vec2(drawing.capitals_width(label, font_size) / 2.0, half_height * font_size)
+  vec2(drawing.text_width(label, font_size) / 2.0, half_height * font_size)
 }
 
 // The directions in which each step's lines leave its pin.

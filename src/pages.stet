@@ -1,6 +1,5 @@
 // The pin pattern on pages to print and join. Lengths are in millimeters.
 import markup
-import unicode
 import vectors { vec2 }
 import ./cutting { Cutting }
 import ./drawing { Area, Spot, coordinates, label, number }
@@ -173,7 +172,8 @@ fn cut_out(pricking: Pricking, window: Area) -> Html {
 
 // The margins are padding, since a browser prints its own headings in a page's margins.
 fn document(name: Str, summary: Str, pages: [Page], paper: Paper) -> Text {
-  title = label(vec2(1.0, 2.6), shortened(name, F64(paper.width - 2)))
+  title = label(vec2(1.0, 2.6), name)
+  title_font = min(title_size, F64(paper.width - 2) / drawing.title_width(name, 1.0))
   ruler = pattern.ruler(spot(paper.width - 33, 7))
   var sections = List<Html>()
   for index, page in pages {
@@ -181,7 +181,7 @@ fn document(name: Str, summary: Str, pages: [Page], paper: Paper) -> Text {
     sections.push("""
       <section>
       <svg xmlns='http://www.w3.org/2000/svg' width='{paper.width}mm' height='{paper.height}mm' viewBox='0 0 {paper.width} {paper.height}' font-family='sans-serif'>
-      <g font-size='{number(title_size)}' font-weight='bold'>{title}</g>
+      <g font-size='{number(title_font)}' font-weight='bold'>{title}</g>
       <g font-size='{number(note_size)}'>
       {count}{label(spot(28, 7), page.place)}{label(spot(62, 7), summary)}{ruler}</g>
       {page.body}</svg>
@@ -215,31 +215,4 @@ fn document(name: Str, summary: Str, pages: [Page], paper: Paper) -> Text {
 
     """
   html.into_text()
-}
-
-fn shortened(name: Str, room: F64) -> Text {
-  letters = unicode.graphemes(name).list()
-  if letters.sum(letter => title_width(letter)) <= room { return name }
-
-  var kept = "", width = title_width("…")
-  for letter in letters {
-    width += title_width(letter)
-    if width > room { break }
-    kept.add(letter)
-  }
-
-  "{kept}…"
-}
-
-// A name may be made of any letters, so this goes by the widest of each sort in a wide, bold font.
-fn title_width(letter: Str) -> F64 {
-  share = match letter[0] {
-    ' ' | '\'' | ',' | '-' | '.' | 'I' | 'f' | 'i' | 'j' | 'l' | 'r' | 't' => 0.5
-    'M' | 'W' | 'm' | 'w' => 1.11
-    'a'..='z' | '0'..='9' => 0.72
-    'A'..='Z' => 0.86
-    else => 1.35
-  }
-
-  share * title_size
 }

@@ -278,11 +278,17 @@ test "a pattern with more pages than could be counted is refused" {
   expect sections_of(vast, :a4) fails TooManyPages {}
 }
 
-test "a name is only shortened if it might not fit" {
-  fitting = "Torchon ground for the edge of my grandmother's best tablecloth, 1927"
-  expect shortened(fitting, 187.0) == fitting
-  expect shortened("W".repeat(43), 187.0) == "W".repeat(40) + "…"
-  expect shortened("e\u{301}".repeat(99), 187.0) == "e\u{301}".repeat(63) + "…"
+test "a name is whole on the page, and only smaller if it might not fit" {
+  (name, font_size) = each(
+    ("Torchon ground for the edge of my grandmother's tablecloth", 4.0),
+    ("Torchon ground for the edge of my grandmother's best tablecloth, 1927", 3.421),
+    ("W".repeat(37), 4.0),
+    ("W".repeat(43), 3.479),
+    ("e\u{301}".repeat(99), 0.69),
+  )
+  ground = Ground { ..samples.read(torchon), name }
+  title = between(sections_of(ground, :a4)[0], "<g", "</g>")
+  expect words_in(title).replace("&#39;", "'") == name and measure(title, "font-size") == font_size
 }
 
 test "a ground's name can't add markup" {

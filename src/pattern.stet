@@ -27,17 +27,15 @@ const alphabet: Str = "ABDEFGHJKMNQSUVWXYZ"
 pub fn draw(ground: Ground, strip: Strip) -> Text {
   area = Area.around(ground, strip)
   pricking = Pricking(ground, strip)
-  key = pricking.key
+  key_lines = pricking.key.lines()
 
   summary = sheet.summary(ground, strip)
   title_at = area.low - vec2(0.0, 14.0)
   key_at = vec2(area.low.x, area.high.y + 8.0)
-  ruler_at = key_at + vec2(0.0, line_height * F64(key.captions.size) + 1.0)
-  var width = max(drawing.text_width(ground.name, title_size), 40.0)
-  for line_width in key.line_widths() + [drawing.text_width(summary, note_size)] {
-    width = max(width, 4.0 + line_width)
-  }
-
+  ruler_at = key_at + vec2(0.0, line_height * F64(key_lines.size) + 1.0)
+  heading_width =
+    max(drawing.title_width(ground.name, title_size), 4.0 + drawing.text_width(summary, note_size))
+  width = max(heading_width, widest(key_lines))
   right = max(area.high.x, area.low.x + width)
   var page = Area { low: title_at, high: vec2(right, ruler_at.y) }.grown(margin)
 
@@ -47,7 +45,7 @@ pub fn draw(ground: Ground, strip: Strip) -> Text {
   body: Html = """
     <g font-size='{number(title_size)}' font-weight='bold'>{label(title_at, ground.name)}</g>
     <g font-size='{number(note_size)}'>
-    {label(title_at + vec2(0.0, 5.5), summary)}{key_column(key.lines(), key_at)}{ruler(ruler_at)}</g>
+    {label(title_at + vec2(0.0, 5.5), summary)}{key_column(key_lines, key_at)}{ruler(ruler_at)}</g>
     {pricking.draw(page)}
     """
   drawing.document("{ground.name}: pin pattern", page, 1.0, "#ffffff", body)
@@ -213,14 +211,6 @@ fn Kind.key_line(self, words: Str) -> Text {
   if @letter is some(letter) { "{letter}: {words}" } else { words }
 }
 
-fn Key.line_widths(self) -> List<F64> {
-  @captions.map((words, kind) => if kind.letter is none {
-    drawing.text_width(words, note_size)
-  } else {
-    drawing.capitals_width(kind.key_line(words), note_size)
-  })
-}
-
 // A line that continues the one above has no dot, but its width starts with the room for one.
 data KeyLine { dot: Dot?, words: Text = "", width: F64 = 4.0 }
 
@@ -230,7 +220,7 @@ fn Key.lines(self, width: F64 = F64.infinity()) -> List<KeyLine> {
   for words, kind in @captions {
     var line = KeyLine { dot: kind.dot }
     for letter in kind.key_line(words).chars {
-      letter_width = drawing.capitals_width("{letter}", note_size)
+      letter_width = drawing.text_width("{letter}", note_size)
       if line.width + letter_width > width { lines.push(replace(edit line, KeyLine { dot: none })) }
 
       line.words.push_char(letter)

@@ -97,7 +97,7 @@ pub fn draw(ground: Ground, strip: Strip, tracing: Tracing) -> Text {
   }
 
   title_at = area.low - vec2(0.0, 2.2 * font_size)
-  right = max(area.high.x, area.low.x + drawing.text_width(ground.name, font_size))
+  right = max(area.high.x, area.low.x + drawing.title_width(ground.name, font_size))
   page = Area { low: title_at, high: vec2(right, area.high.y) }.grown(2.0 * font_size)
   body: Html = """
     <g font-size='{number(font_size, places)}' fill='{caption_ink}'>{label(title_at, ground.name, places)}</g>
