@@ -282,6 +282,21 @@ test "a mistake or a flaw is reported before the size" with scenarios {
   })
 }
 
+// Torchon, with these moves at its two stitches.
+fn plaited(first: Str, second: Str) -> Text {
+  torchon.replace("0,0 CTpCT", "0,0 {first}").replace("1,1 CTpCT", "1,1 {second}")
+}
+
+test "a strip of long plaits is refused for its moves, before its pages" with scenarios {
+  with_tool(() => {
+    write_file("plaits", plaited("CT".repeat(1000), "CTpCT"))
+    stderr = "lace: plaits: the strip would have 32,096,000 moves, and the most is 1,000,000\n"
+    expect run_command("plaits out --pairs 5 --length 80000 --paper a4 --order rows")
+      == CommandResult { exit_code: 1, stderr }
+    expect not main_host().edit_disk(disk => disk.is_folder("out"))
+  })
+}
+
 test "a piece made to a length says how much to wind" with scenarios {
   text = """
     name Cloth
