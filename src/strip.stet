@@ -7,6 +7,7 @@ import ./order { Feed }
 import ./rows
 
 const most_pins = 100_000
+const most_moves = 1_000_000
 
 pub data TooManyPins { pins: Int }
 
@@ -44,6 +45,18 @@ pub spec fn fits(step: Step, pairs: Int) -> Bool {
   if step.work == :turn { step.pair == 0 or step.pair == pairs - 1 } else { step.pair + 1 < pairs }
 }
 
+// How many crosses and twists are made at a pin.
+pub spec fn moves_at(step: Step, stitches: [Stitch], edge: [Move]) -> Int {
+  match step.work {
+    :stitch(index) => if index < stitches.size {
+      stitches[index].moves.count(move => move != :pin)
+    } else {
+      0
+    }
+    :turn => edge.count(move => move != :pin)
+  }
+}
+
 pub type Strip {
   pub readonly steps: List<Step>,
   pub readonly lanes: List<Lane>,
@@ -58,6 +71,7 @@ pub type Strip {
   claim every pair, lane in @lanes { is_route_of(lane.steps, @steps, pair) }
   // No strip is large enough to use up the memory.
   claim @steps.size <= most_pins
+  claim @steps.sum(step => moves_at(step, @stitches, @edge)) <= most_moves
   // No pair hangs idle.
   claim @lanes.size >= 2, every lane in @lanes { lane.steps.size > 0 }
   // Every pin is worked. The order is no longer than that needs, so none is worked twice.

@@ -1,5 +1,8 @@
 import random
+import ./reading
 import ./samples
+import ./sheet
+import ./tracing
 
 fn at(x: Int, y: Int) -> Point { Point { x, y } }
 
@@ -167,6 +170,50 @@ test "a refusal gives the true count, on any mesh" (seed: u64, pairs: Width) {
 fn refused_pins(ground: Ground) -> Int? {
   _ = Strip(ground) catch TooManyPins(refusal) { return refusal.pins }
   none
+}
+
+fn refusal_of(ground: Ground) -> Text? {
+  _ = Strip(ground) catch e { return "{e}" }
+  none
+}
+
+fn too_many_moves(count: Int) -> Text {
+  "the strip would have {count.with_commas()} moves, and the most is 1,000,000"
+}
+
+fn moves_on_sheet(ground: Ground) -> Int {
+  strip = Strip(ground)
+  rows = reading.read_sheet(sheet.write(ground, strip, tracing.follow(strip))).rows
+  rows.sum(row => row.moves.bytes.count(letter => letter is 'C' | 'T' | 'L' | 'R'))
+}
+
+test "plaits are refused just when their sheet would have too many moves" (
+  seed: u64,
+  pairs: Width,
+) {
+  var rng = random.new(seed)
+  var ground = Ground { ..nudged(samples.reworked(seed), edit rng), pairs, repeats: 1 }
+  for edit stitch in ground.stitches {
+    stitch.moves += List.filled_by(200 + rng.below(800), _ => Move.all[rng.below(4)])
+  }
+
+  in_a_repeat = moves_on_sheet(ground)
+  repeats = 1_000_000 / in_a_repeat
+  expect refusal_of(Ground { ..ground, repeats }) is none
+  expect refusal_of(Ground { ..ground, repeats: repeats + 1 })
+    == too_many_moves((repeats + 1) * in_a_repeat)
+}
+
+test "exactly a million moves are allowed, and a stitch outside the strip doesn't count" {
+  var ground = Ground { ..samples.sampler(2), pairs: 2 }
+  for edit stitch in ground.stitches {
+    stitch.moves = List.filled(999_996, Move.cross) + [Move.pin]
+  }
+
+  expect refusal_of(ground) is none
+
+  ground.stitches[0].moves.push(:twist)
+  expect refusal_of(ground) == too_many_moves(1_000_001)
 }
 
 // Every way to give the stitches from `done` on two steps each, so that none takes in more than
