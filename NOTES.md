@@ -11,7 +11,8 @@ None.
 5. A cross swaps the middle two threads, a twist swaps the two of a pair, and nothing else moves.
 6. The strip is my mesh, repeated: each pair goes where I sent it, and only turns at the edges.
 7. The pictures show the same lace as the working order.
-8. A strip is refused for its size exactly when it would have more than 100,000 pins.
+8. A strip is refused for its size exactly when it would have more than 100,000 pins, or more than
+   1,000,000 moves.
 9. When I'm told that a picture couldn't be saved, all three pictures are as I left them, unless there
    was a crash, or the disk failed just as the finished pictures were put in place.
 10. With more than six kinds of stitch, the pattern and its key tell me every pin's moves without color.
@@ -46,8 +47,10 @@ None.
 - Inputs and outputs can't alternate round a stitch. Such a mesh also has a circle, which is what's
   reported unless it spans more than three tiles.
 - Whole numbers go up to 1,000,000, and the grid is at least 0.1 mm.
-- A strip takes about 0.1 ms and 8 KB of memory for each pin. Refusing one of the sample grounds for
-  its size takes under a second and 100 MB, whatever size is asked for.
+- A strip takes about 0.02 to 0.035 ms and 2 to 4 KB of memory for each move, and twists cost the most.
+  So 100,000 pins of torchon take about 10 s and 800 MB, and 1,000,000 moves take 20 to 35 s and 2 to 4 GB.
+- Refusing one of the sample grounds for its size takes under a second and 100 MB, whatever size is
+  asked for, and even with plaits of thousands of moves.
 - Nothing is saved for a ground that's refused, and a picture never overwrites the ground's file.
 - A picture keeps the permissions of the one that it replaces. A link in its place isn't followed or
   replaced, so the save fails.

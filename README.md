@@ -137,9 +137,10 @@ A ground is refused, with the reason, if a pair arrives at no stitch, a stitch d
 pairs and send out two, stitches wait for each other in a circle, pairs meet outside a stitch, the
 pairs drift sideways, the mesh falls apart into ribbons, or its threads can't be drawn apart.
 
-A strip may have up to 100,000 pins, counting stitches and turns, at the size that it has after the
-options override the file. A larger one is refused with its count. A mistake in the file or a flaw in
-the mesh is reported first.
+A strip may have up to 100,000 pins and 1,000,000 moves, at the size that it has after the options
+override the file. Both count stitches and turns, and a move is each C, T, L or R on the sheet. A larger
+strip is refused with its count. A mistake in the file or a flaw in the mesh is reported first, then too
+many pins, then too many moves, and then too many pages. A million moves can take 4 GB of memory.
 
 ## What's proved, and what's only tested
 
@@ -158,6 +159,7 @@ Proved:
   one row the leftmost.
 - A ground in which stitches wait for each other in a circle is never accepted, however large the
   circle is, and even if it's outside the strip.
+- No strip that's accepted has more than 1,000,000 moves.
 - Working a stitch swaps the threads just as its crosses and twists say, and moves no others.
 - Each thread ends where it would if every pin were worked in order, with its own pairs and moves.
   The same threads that start the strip reach its end, each once.
@@ -185,7 +187,8 @@ Only tested:
 
 - That good grounds are accepted, and that a circle which is reported is real. The tests try
   thousands of small meshes, and the five grounds with their pins nudged at random.
-- That a strip which is refused for its size would really have the count that's given.
+- That a strip which is refused for its size is over a limit, and would really have the count
+  that's given.
 - That no two pins share a place, so that a pair only turns where its partner is beyond the edge.
 - That a stitch's two pairs leave by different ways, the left pair by the left one, and which thread
   is on top in a cross or a twist.

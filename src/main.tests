@@ -297,6 +297,53 @@ test "a strip of long plaits is refused for its moves, before its pages" with sc
   })
 }
 
+test "too many moves are refused with their count, unless there are too many pins" with scenarios {
+  tens = plaited("CT".repeat(10), "CT".repeat(10))
+  (text, options, reason) = each(
+    (tens, "--pairs 99 --repeats 1000", "1,964,000 moves, and the most is 1,000,000"),
+    (tens, "--pairs 10 --repeats 9091", "100,001 pins, and the most is 100,000"),
+    (
+      plaited("{"CT".repeat(46)}LpRc", "CTpCT") + "edge TTpT",
+      "--pairs 2 --repeats 9901",
+      "1,000,001 moves, and the most is 1,000,000",
+    ),
+  )
+  with_tool(() => {
+    write_file("plaits", text)
+    before = snapshot()
+    expect run_command("plaits out {options}")
+      == CommandResult { exit_code: 1, stderr: "lace: plaits: the strip would have {reason}\n" }
+    expect snapshot() == before
+  })
+}
+
+test "options can bring plaits within the limit on moves" with scenarios {
+  stdout = """
+    Torchon ground
+    3 pairs, 1 repeat, 2 stitches, 2 turns
+
+    Pin  Pairs  Moves                  Stitch
+      1  1-2    CTCTCTCTCTCTCTCTCTCTp  a
+      2  1      TTp                    left turn
+      3  3      TTp                    right turn
+      4  2-3    CTCTCTCTCTCTCTCTCTCTp  b
+
+    Thread  Ends at  Color
+         1        5  red
+         2        6  red
+         3        2  red
+         4        1  red
+         5        4  red
+         6        3  red
+
+    """
+  with_tool(() => {
+    tens = plaited("CT".repeat(10), "CT".repeat(10))
+    write_file("plaits", tens.replace("pairs 12\nrepeats 8", "pairs 99\nrepeats 1000\ncolors red"))
+    expect run_command("plaits out {small_strip}") == CommandResult { stdout }
+  })
+}
+
 test "a piece made to a length says how much to wind" with scenarios {
   text = """
     name Cloth

@@ -231,7 +231,7 @@ test "the key has its own page only if the lace fills the last" {
 
 test "the key's pages count toward the most" {
   var tall = Ground { ..samples.read("{torchon}grid 50"), pairs: 2 }.made_to(49_500)
-  tall.stitches[0].moves = List.filled(3000, Move.cross) + [Move.pin]
+  tall.stitches[0].moves = List.filled(2000, Move.cross) + [Move.pin]
   expect sections_of(tall, :a4) fails TooManyPages {}
 }
 

@@ -17,6 +17,14 @@ pub TooManyPins is Shown {
   }
 }
 
+pub data TooManyMoves { moves: Int }
+
+pub TooManyMoves is Shown {
+  fn text(self) -> Text {
+    "the strip would have {@moves.with_commas()} moves, and the most is {most_moves.with_commas()}"
+  }
+}
+
 // A stitch is given by its position in the tile's list. At a turn, an outermost pair goes round the
 // pin alone, where the mesh would have had it meet a pair that isn't in the strip.
 pub type Work = stitch(Size) | turn
@@ -166,6 +174,9 @@ pub fn Strip.new(ground: Ground) -> Strip {
     fail Flaw.circular(circle.steps.map(step => name_of(steps[step], mesh.stitches)))
   }
 
+  move_count = count_moves(steps, mesh.stitches, ground.edge)
+  if move_count > most_moves { fail TooManyMoves { moves: move_count } }
+
   worked = match ground.order {
     :diagonal => diagonal
     :rows => rows.find(steps.map(step => step.place), feeds)
@@ -197,6 +208,15 @@ fn count_pins(mesh: Mesh, pairs: Int, repeats: Int) -> Int {
   left_turns = lanes[0].size - own[0]
   (whole_tiles, spare_lanes) = (pairs / lanes.size, pairs % lanes.size)
   repeats * (left_turns + whole_tiles * own.sum() + own[..spare_lanes].sum())
+}
+
+// Each plait is read only once, however many pins have it.
+fn count_moves(steps: [Step], stitches: [Stitch], edge: [Move]) -> Int {
+  claim result == steps.sum(step => moves_at(step, stitches, edge))
+
+  at_stitches = stitches.map(stitch => stitch.moves.count(move => move != :pin))
+  at_turn = edge.count(move => move != :pin)
+  steps.sum(step => if step.work is :stitch(index) { at_stitches[index] } else { at_turn })
 }
 
 // Goes up a lane as far as row 0, but never to a stitch that the lane on its left began below.

@@ -58,3 +58,18 @@ for ground in sys.argv[2:]:
     assert run.returncode == 1 and run.stderr.endswith(b"the most is 100,000\n")
     assert not run.stdout and not os.path.exists("huge")
 END
+
+# Refusing the most pins for plaits of 100,000 moves takes under three seconds and 1 GB.
+python3 - "$PROGRAM" "$grounds/torchon.lace" <<'END'
+import os, pathlib, resource, subprocess, sys
+
+pathlib.Path("plaits.lace").write_text(open(sys.argv[2]).read().replace("CTpCT", "CT" * 50_000))
+run = subprocess.run(
+    [sys.argv[1], "plaits.lace", "huge", "--pairs", "99", "--repeats", "1000"],
+    capture_output=True,
+    preexec_fn=lambda: resource.setrlimit(resource.RLIMIT_CPU, (3, 3)),
+)
+assert run.returncode == 1 and b" 9,800,004,000 moves" in run.stderr
+assert not run.stdout and not os.path.exists("huge")
+assert resource.getrusage(resource.RUSAGE_CHILDREN).ru_maxrss < 1_000_000  # In kilobytes.
+END
