@@ -140,7 +140,7 @@ pairs drift sideways, the mesh falls apart into ribbons, or its threads can't be
 A strip may have up to 100,000 pins and 1,000,000 moves, at the size that it has after the options
 override the file. Both count stitches and turns, and a move is each C, T, L or R on the sheet. A larger
 strip is refused with its count. A mistake in the file or a flaw in the mesh is reported first, then too
-many pins, then too many moves, and then too many pages. A million moves can take 4 GB of memory.
+many pins, then too many moves, and then too many pages. A million moves take several GB of memory.
 
 ## What's proved, and what's only tested
 

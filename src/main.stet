@@ -142,7 +142,7 @@ fn run(options: Options) {
     fail Failure.write_failed("{e}")
   }
 
-  io.with_stdout(add => add(sheet.write(given, strip, traced))) catch e {
+  io.with_stdout(add => sheet.write(given, strip, traced, piece => add(piece))) catch e {
     fail Failure.write_failed("the output is incomplete: {e}")
   }
 }

@@ -4,6 +4,7 @@ import server/scenarios {
   CommandResult, main_host, read_file, run_command, start_command, write_file,
 }
 import ./reading
+import ./samples
 
 const torchon: Str = embed "../grounds/torchon.lace"
 const rose: Str = embed "../grounds/rose.lace"
@@ -131,7 +132,7 @@ test "the sheet and both pictures are of the strip that the options ask for" wit
   strip = Strip(given)
   traced = tracing.follow(strip)
   (stdout, pins, threads) = (
-    sheet.write(given, strip, traced),
+    samples.sheet_of(given, strip, traced),
     pattern.draw(given, strip),
     preview.draw(given, strip, traced),
   )

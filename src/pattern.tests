@@ -79,7 +79,7 @@ pub fn words_in(line: Str) -> Text { between(line, "em'>", "</text>") }
 // the sheet says. With more than six kinds of stitch, it can't see colors.
 fn expect_same_as_sheet(ground: Ground) {
   strip = Strip(ground)
-  printed = reading.read_sheet(sheet.write(ground, strip, tracing.follow(strip)))
+  printed = reading.read_sheet(samples.sheet_of(ground, strip, tracing.follow(strip)))
   svg = draw(ground, strip)
   expect svg.contains(">{printed.summary}</text>")
 

@@ -6,7 +6,6 @@ import ./moves { Move }
 import ./pillow
 import ./reading
 import ./samples
-import ./sheet
 import ./tracing
 
 // Reads the path in a line of the SVG, as the points of its curves.
@@ -112,7 +111,7 @@ fn expect_same_as_sheet(plain: Ground) {
   ground = with_a_color_each(plain)
   strip = Strip(ground)
   traced = tracing.follow(strip)
-  printed = reading.read_sheet(sheet.write(ground, strip, traced))
+  printed = reading.read_sheet(samples.sheet_of(ground, strip, traced))
   seen = looking.sightings(draw(ground, strip, traced), printed)
   var held = List.filled(printed.rows.size, List<Spot>())
   for thread, worked in looking.meetings_worked(printed) {
@@ -355,7 +354,7 @@ test "a cross in a tight bend shows its upper thread" {
     """))
   strip = Strip(ground)
   traced = tracing.follow(strip)
-  printed = reading.read_sheet(sheet.write(ground, strip, traced))
+  printed = reading.read_sheet(samples.sheet_of(ground, strip, traced))
 
   // The third pin has one cross, in which thread 3 goes over thread 8. Here they count from 0.
   expect traced.crossings[2].last() == pillow.Crossing { swap: :middle, left: 2, right: 7 }

@@ -4,6 +4,9 @@ import ./grid { Point }
 import ./ground { Ground, Spacing }
 import ./mesh { Mesh }
 import ./moves { Move }
+import ./sheet
+import ./strip { Strip }
+import ./tracing { Tracing }
 
 const files = embed "../grounds/"
 
@@ -15,6 +18,12 @@ pub fn read(text: Str) -> Ground {
 pub fn all() -> List<Ground> { files.map(((_, text)) => read(text.utf8_lossy())) }
 
 pub fn in_rows(ground: Ground) -> Ground { Ground { ..ground, order: :rows } }
+
+pub fn sheet_of(ground: Ground, strip: Strip, tracing: Tracing) -> Text {
+  var text = ""
+  sheet.write(ground, strip, tracing, piece => text.add(piece))
+  text
+}
 
 // A tile of half stitches, each given as "NAME PLACE TARGET TARGET".
 pub fn sketch(tile: Str, stitches: [Str]) -> Ground {

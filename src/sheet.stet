@@ -8,16 +8,19 @@ import ./strip { Strip, name_of }
 import ./tracing { Tracing }
 import ./winding
 
-pub fn write(ground: Ground, strip: Strip, tracing: Tracing) -> Text {
-  (heading, pins) = ("{ground.name}\n{summary(ground, strip)}", pin_table(strip))
-  if ground.length is none {
-    return "{heading}\n\n{pins}\n{thread_table(ground, tracing, none)}"
+// Passes the sheet to `add` in pieces, since one long plait widens every pin's line.
+pub fn write<E>(ground: Ground, strip: Strip, tracing: Tracing, add: fn(Str) fails E) {
+  add("{ground.name}\n{summary(ground, strip)}\n")
+  if ground.length is not none {
+    add("{ground.length_of(ground.repeats).with_commas()} mm long\n")
   }
 
-  length = ground.length_of(ground.repeats).with_commas()
+  add("\n")
+  write_pins(strip, add)
+  if ground.length is none { return add("\n{thread_table(ground, tracing, none)}") }
+
   winds = winding.centimeters(ground, strip, tracing)
-  threads = thread_table(ground, tracing, winds)
-  "{heading}\n{length} mm long\n\n{pins}\n{threads}\n{color_table(ground, winds)}"
+  add("\n{thread_table(ground, tracing, winds)}\n{color_table(ground, winds)}")
 }
 
 pub fn summary(ground: Ground, strip: Strip) -> Text {
@@ -30,7 +33,7 @@ pub fn summary(ground: Ground, strip: Strip) -> Text {
   ].join(", ")
 }
 
-fn pin_table(strip: Strip) -> Text {
+fn write_pins<E>(strip: Strip, add: fn(Str) fails E) {
   var rows: List<List<Text>> = [["Pin", "Pairs", "Moves", "Stitch"]]
   for done, index in strip.order {
     step = strip.steps[index]
@@ -39,7 +42,15 @@ fn pin_table(strip: Strip) -> Text {
     rows.push(["{done + 1}", pairs, moves.spell(strip.moves(step)), name])
   }
 
-  unicode.format_table(rows, [:right])
+  var widths = [0; 3]
+  for row in rows {
+    for column, edit width in widths { width = max(width, row[column].size) }
+  }
+
+  for row in rows {
+    numbers = "{row[0].pad_start(widths[0])}  {row[1].pad_end(widths[1])}"
+    add("{numbers}  {row[2].pad_end(widths[2])}  {row[3]}\n")
+  }
 }
 
 fn thread_table(ground: Ground, tracing: Tracing, winds: [Int]?) -> Text {

@@ -1,7 +1,6 @@
 import random
 import ./reading
 import ./samples
-import ./sheet
 import ./tracing
 
 fn at(x: Int, y: Int) -> Point { Point { x, y } }
@@ -183,7 +182,7 @@ fn too_many_moves(count: Int) -> Text {
 
 fn moves_on_sheet(ground: Ground) -> Int {
   strip = Strip(ground)
-  rows = reading.read_sheet(sheet.write(ground, strip, tracing.follow(strip))).rows
+  rows = reading.read_sheet(samples.sheet_of(ground, strip, tracing.follow(strip))).rows
   rows.sum(row => row.moves.bytes.count(letter => letter is 'C' | 'T' | 'L' | 'R'))
 }
 

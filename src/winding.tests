@@ -2,7 +2,6 @@ import vectors { vec2 }
 import ./pattern
 import ./reading
 import ./samples
-import ./sheet
 
 test to_wind {
   0.0     => 30
@@ -14,7 +13,7 @@ test to_wind {
 
 // Works the printed sheet with numbered bobbins, and measures each one's way on the pattern.
 fn measured_ways(ground: Ground, strip: Strip) -> List<F64> {
-  printed = reading.read_sheet(sheet.write(ground, strip, tracing.follow(strip)))
+  printed = reading.read_sheet(samples.sheet_of(ground, strip, tracing.follow(strip)))
   dots = reading.between(pattern.draw(ground, strip), "<g fill='#4a5563'>\n", "</g>").lines()
   var bobbins = List.filled_by(2 * ground.pairs, thread => thread)
   var ways = List.filled(bobbins.size, 0.0), last_pins = Map<Int, Spot>()
