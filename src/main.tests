@@ -1039,3 +1039,14 @@ test "two runs can replace or remove the pages at once" with scenarios {
     scenarios.check_concurrent(command, command)
   })
 }
+
+test "two different laces at once leave the pictures of one" with scenarios {
+  with_tool(() => {
+    write_file("cloth", cloth)
+    for name in three_names { write_file("out/{name}", "old") }
+    scenarios.check_concurrent(
+      "torchon out {small_strip} --paper a4",
+      "cloth out {small_strip} --paper a4",
+    )
+  })
+}
