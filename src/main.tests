@@ -3,6 +3,7 @@ import file_details
 import server/scenarios {
   CommandResult, main_host, read_file, run_command, start_command, write_file,
 }
+import sim
 import ./reading
 import ./samples
 
@@ -1048,5 +1049,85 @@ test "two different laces at once leave the pictures of one" with scenarios {
       "torchon out {small_strip} --paper a4",
       "cloth out {small_strip} --paper a4",
     )
+  })
+}
+
+// Each name in a folder, with its mode and its text.
+fn contents_of(folder: Path) -> List<(Text, Int?, Text)> {
+  {
+    file_details.chmod(folder, 0o700)
+    io.list_names(folder)
+      .map(name => (name, mode_of("{folder}/{name}"), io.read_text("{folder}/{name}")))
+  } catch e {
+    panic("{e}")
+  }
+}
+
+fn put_private_pictures(folder: Path, folder_mode: Int) {
+  {
+    io.make_folders(folder)
+    for name in three_names { io.save_private("{folder}/{name}", "old") }
+    file_details.chmod(folder, folder_mode)
+  } catch e {
+    panic("{e}")
+  }
+}
+
+test "three runs at once leave the folder as they would in turn" with scenarios {
+  set_time_limit(120s)
+  folder_mode = each(0o700, 0o300)
+  runs = ["--pairs 2 --paper a4", "--pairs 3 --paper a4", each("--pairs 4", "--pairs 4 --paper a4")]
+  with_tool(() => {
+    for folder in ["out", "turns"] { put_private_pictures("./{folder}", folder_mode) }
+    simulate(only: [], () => {
+      sim.set_max_delay(10ms)
+      started = runs.map(options => start_command("torchon out --repeats 1 {options}"))
+      for process in started {
+        expect process.wait_for_exit(1m) == 0 and process.stderr() == ""
+      }
+    })
+
+    // Only the last run counts, and whether the pages were removed before it.
+    found = contents_of("out")
+    expect [0, 1, 2].any(last => {
+      for options in [runs[2], runs[last]] {
+        _ = run_command("torchon turns --repeats 1 {options}")
+      }
+
+      contents_of("turns") == found
+    })
+  })
+}
+
+const most_operations = 90
+
+test "a run that's killed doesn't hold up the next" with scenarios {
+  (folder_mode, operation) = (each(0o700, 0o300), each(1..=most_operations))
+  with_tool(() => {
+    put_private_pictures("out", folder_mode)
+    (_, killed) = sim.pause_at_file_operation(
+      operation,
+      1m,
+      () => start_command("torchon out {small_strip} --paper a4").wait_for_exit(2m),
+      _ => scenarios.kill(),
+    )
+    if operation == most_operations { expect killed is none }
+
+    expect start_command("torchon out {small_strip}").wait_for_exit(1s) == 0
+  })
+}
+
+test "a run that fails in a new folder doesn't take it from another" with scenarios {
+  set_time_limit(120s)
+  (pairs, exit_code) = each((2, 0), (6, 3))
+  with_tool(() => {
+    main_host().edit_disk(disk => { disk.max_file_size = 8000 })
+    simulate(only: [], () => {
+      sim.set_max_delay(10ms)
+      started = [6, 6, pairs].map(width => start_command("torchon out --repeats 1 --pairs {width}"))
+      expect started.map(process => process.wait_for_exit(1m) else -1) == [3, 3, exit_code]
+    })
+
+    expect main_host().edit_disk(disk => disk.is_folder("out")) == (exit_code == 0)
   })
 }
