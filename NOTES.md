@@ -22,6 +22,7 @@ None.
 13. Every ground that I can work diagonally I can also work in rows, and I get the same lace.
 14. Unless I ask for rows, the sheet and the pictures are those of the diagonal order.
 15. I can see which thread is on top, whatever colors I choose.
+16. Runs at once leave the folder as runs in turn would.
 
 ## Other rules
 - A turn is the outermost pair alone: it's twisted, goes round a pin and comes back in. It isn't

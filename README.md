@@ -50,7 +50,11 @@ any that it made above it. If only printing the sheet fails, the new pictures st
 - The disk needs room for all the new pictures beside the old ones.
 - A crash, or a disk that fails just as the finished pictures are put in place, can leave some old and
   some new, or the old pattern, the old pages or an unfinished picture under a hidden name.
-- Two runs that save different laces in one folder at the same moment can leave a picture each.
+
+Runs that save in one folder at once take turns, by a lock on the folder that ends even if its run is
+killed. A folder that you may not list can't be locked, so there the save makes a file, .pictures.lock,
+and removes it again. Runs don't wait for each other on a disk that has no locks. They also might not
+if they're on different machines, or are different users' and one may not list the folder.
 
 ## Working in rows
 
@@ -194,6 +198,8 @@ Only tested:
   is on top in a cross or a twist.
 - That a failed save changes nothing, and that write-protected pictures are kept. The tests put files,
   folders, links and pipes in the pictures' places, fill the disk, and fail each step in turn.
+- That runs at once take turns. The tests interleave two and three runs, kill one at each step, and
+  start the built program four times at once.
 - That a refusal gives the right reason, and that the usual order runs down the diagonals.
 - That the pictures show the same lace as the sheet. The tests read all three back from their text,
   for the five grounds, and for their meshes with random moves. In the pattern they compare each

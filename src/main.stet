@@ -1,8 +1,9 @@
-// The lace command. Only this module and pictures.stet touch files and the terminal.
+// The lace command. Only this module, output.stet and pictures.stet touch files and the terminal.
 import cli
 import io
 import system
 import ./ground { Ground, Length, Order, Pairs, Repeats }
+import ./output
 import ./pages { Paper }
 import ./pattern
 import ./pictures { Picture, Third }
@@ -45,9 +46,7 @@ claim before io.remove_folder_if_empty(_, _) { pictures.save failed _ }
 claim never uses files except [
   io.read_text,
   io.is_same_file,
-  io.stat,
-  io.make_folders,
-  io.Folder.open_to_edit,
+  output.with_folder,
   io.Folder.stat,
   io.remove_folder_if_empty,
   pictures.save,
@@ -83,44 +82,37 @@ fn save_pictures(options: Options, first: Picture, second: Picture, pin_pages: S
   if pin_pages is not none { names.push(pages_name) }
 
   path = options.folder.path()
-  (folder, is_new) = open_folder(path) catch e {
+  output.with_folder(path, (folder, is_new) => {
+    for name in names {
+      if is_ground(options, name) {
+        fail Failure.bad_usage("saving {name} would overwrite the ground")
+      }
+    }
+
+    third: Third = if pin_pages is some(text) {
+      :save(Picture { name: pages_name, text })
+    } else if folder.stat(pages_name)?.kind == :file and not is_ground(options, pages_name) {
+      :remove(pages_name)
+    } else {
+      :leave
+    }
+
+    pictures.save(folder, first, second, third) catch e {
+      // The picture's failure is the one to report, even if the folder can't be removed.
+      if is_new {
+        _ = io.remove_folder_if_empty(path) catch _ {}
+      }
+
+      fail e
+    }
+  }) catch output.Unusable(unusable) {
     listed = "{names[..names.size - 1].join(", ")} and {names[names.size - 1]}"
-    fail Failure.write_failed("{e}, so {listed} can't be saved")
-  }
-
-  for name in names {
-    if is_ground(options, name) {
-      fail Failure.bad_usage("saving {name} would overwrite the ground")
-    }
-  }
-
-  third: Third = if pin_pages is some(text) {
-    :save(Picture { name: pages_name, text })
-  } else if folder.stat(pages_name)?.kind == :file and not is_ground(options, pages_name) {
-    :remove(pages_name)
-  } else {
-    :leave
-  }
-
-  pictures.save(folder, first, second, third) catch e {
-    // The picture's failure is the one to report, even if the folder can't be removed.
-    if is_new {
-      _ = io.remove_folder_if_empty(path) catch _ {}
-    }
-
-    fail e
+    fail Failure.write_failed("{unusable.cause}, so {listed} can't be saved")
   }
 }
 
 fn is_ground(options: Options, name: Str) -> Bool {
   io.is_same_file(options.ground.path(), "{options.folder.path()}/{name}")
-}
-
-// Also says whether the folder had to be made.
-fn open_folder(path: Path) -> (io.Folder, Bool) {
-  is_new = io.stat(path) is none
-  io.make_folders(path)
-  (io.Folder.open_to_edit(path), is_new)
 }
 
 fn run(options: Options) {

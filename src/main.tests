@@ -853,8 +853,10 @@ fn expect_failed_save(outcome: CommandResult, name: Str, before: Snapshot) {
 fn expect_saved(outcome: CommandResult) {
   expect outcome.exit_code == 0 and outcome.stderr == ""
   expect picture_names.all(name => read_file("out/{name}")?.ends_with("</svg>\n") == true)
-  expect main_host().edit_disk(disk => disk.files.keys()).sorted()
-    == ["out/pins.svg", "out/preview.svg", "torchon"]
+
+  // The fake keeps the bytes of a file that was removed while open, under a key that's no path.
+  paths = main_host().edit_disk(disk => disk.files.keys()).filter(key => key[0] != 0)
+  expect paths.sorted() == ["out/pins.svg", "out/preview.svg", "torchon"]
 }
 
 test "both pictures are saved or nothing changes, whatever has their names" with scenarios {
@@ -1129,5 +1131,14 @@ test "a run that fails in a new folder doesn't take it from another" with scenar
     })
 
     expect main_host().edit_disk(disk => disk.is_folder("out")) == (exit_code == 0)
+  })
+}
+
+test "pictures can be saved on a disk that has no locks" with scenarios {
+  folder_mode = each(0o700, 0o300)
+  with_tool(() => {
+    put_private_pictures("out", folder_mode)
+    main_host().edit_disk(disk => { disk.has_flock = false })
+    expect_saved(run_command("torchon out {small_strip}"))
   })
 }
