@@ -1142,3 +1142,26 @@ test "pictures can be saved on a disk that has no locks" with scenarios {
     expect_saved(run_command("torchon out {small_strip}"))
   })
 }
+
+fn put_link(target: Path, name: Str) {
+  {
+    io.make_folders("out")
+    file_details.make_symlink(target, "out/{name}")
+  } catch e {
+    panic("{e}")
+  }
+}
+
+fn link_refusal(name: Str) -> CommandResult {
+  CommandResult {
+    exit_code: 3,
+    stderr: "lace: \"out/{name}\": it's a link, and won't be replaced\n",
+  }
+}
+
+test "a link in the pattern's place is refused in one plain line" with scenarios {
+  with_tool(() => {
+    put_link("elsewhere", "pins.svg")
+    expect run_command("torchon out {small_strip}") == link_refusal("pins.svg")
+  })
+}
