@@ -1165,3 +1165,23 @@ test "a link in the pattern's place is refused in one plain line" with scenarios
     expect run_command("torchon out {small_strip}") == link_refusal("pins.svg")
   })
 }
+
+test "any link is refused in any picture's place, but left alone if there are no pages"
+    with scenarios {
+  (name, paper) = (each(three_names), each("", "--paper a4"))
+  target: Path =
+    each("notes", ".", "pins.svg", "missing", "../torchon", "../missing", "/tmp", "/dev/null")
+  with_tool(() => {
+    write_file("out/notes", "kept")
+    for other in three_names.filter(other => other != name) { write_file("out/{other}", "old") }
+    put_link(target, name)
+    before = snapshot()
+    outcome = run_command("torchon out {small_strip} {paper}")
+    if name == pages_name and paper == "" {
+      kept = before.names.first_where(((path, _)) => path == pages_path) else panic("no link")
+      expect outcome.exit_code == 0 and outcome.stderr == "" and snapshot().names.has(kept)
+    } else {
+      expect outcome == link_refusal(name) and snapshot() == before
+    }
+  })
+}

@@ -73,3 +73,12 @@ assert run.returncode == 1 and b" 9,800,004,000 moves" in run.stderr
 assert not run.stdout and not os.path.exists("huge")
 assert resource.getrusage(resource.RUSAGE_CHILDREN).ru_maxrss < 1_000_000  # In kilobytes.
 END
+
+# The runtime adds no line of its own to the refusal of a link.
+mkdir linked
+for target in missing ../sheet "$grounds/torchon.lace"; do
+  ln -sfn "$target" linked/preview.svg
+  said=$("$PROGRAM" "$grounds/torchon.lace" linked 2>&1 || echo "exit $?")
+  test "$said" = "lace: \"linked/preview.svg\": it's a link, and won't be replaced
+exit 3"
+done
