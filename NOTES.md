@@ -54,8 +54,7 @@ None.
 - Refusing one of the sample grounds for its size takes under a second and 100 MB, whatever size is
   asked for, and even with plaits of thousands of moves.
 - Nothing is saved for a ground that's refused, and a picture never overwrites the ground's file.
-- A picture keeps the permissions of the one that it replaces. A link in its place isn't followed or
-  replaced, so the save fails.
+- A picture keeps the permissions of the one that it replaces.
 - A thread is worked at every pin that its pair is, even if no move there shifts it. Its way runs from
   its first pin to its last.
 - A file with both a `length` and a `repeats` line is refused even if an option overrides them.

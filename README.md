@@ -41,7 +41,8 @@ option or a file that can't be read, and 3 if the output can't be written.
 A run without `--paper` removes an old pin-pages.html as part of its save, so that the folder never
 shows two laces. It leaves alone a folder, a link or the ground's own file of that name. To keep your
 pages, write-protect them. A run that would remove or replace a write-protected picture fails instead,
-unless it's run by root, who may write any file.
+unless it's run by root, who may write any file. A link in the place of a picture that's to be saved is
+never followed or replaced. The command says so in one line, and exits with 3.
 
 The pictures are saved together. If one can't be saved, the command names it, prints no sheet, and
 leaves all as they were, with no other file beside them. If it made the folder, it removes it, but not

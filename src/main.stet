@@ -84,14 +84,15 @@ fn save_pictures(options: Options, first: Picture, second: Picture, pin_pages: S
   path = options.folder.path()
   output.with_folder(path, (folder, is_new) => {
     for name in names {
-      if is_ground(options, name) {
+      if is_ground(options, folder, name) {
         fail Failure.bad_usage("saving {name} would overwrite the ground")
       }
     }
 
     third: Third = if pin_pages is some(text) {
       :save(Picture { name: pages_name, text })
-    } else if folder.stat(pages_name)?.kind == :file and not is_ground(options, pages_name) {
+    } else if folder.stat(pages_name)?.kind == :file
+        and not is_ground(options, folder, pages_name) {
       :remove(pages_name)
     } else {
       :leave
@@ -111,8 +112,10 @@ fn save_pictures(options: Options, first: Picture, second: Picture, pin_pages: S
   }
 }
 
-fn is_ground(options: Options, name: Str) -> Bool {
-  io.is_same_file(options.ground.path(), "{options.folder.path()}/{name}")
+// A link isn't followed, wherever it leads.
+fn is_ground(options: Options, folder: io.Folder, name: Str) -> Bool {
+  folder.stat(name)?.kind != :link
+    and io.is_same_file(options.ground.path(), "{options.folder.path()}/{name}")
 }
 
 fn run(options: Options) {
@@ -131,7 +134,8 @@ fn run(options: Options) {
     Picture { name: "preview.svg", text: threads },
     pin_pages,
   ) catch io.Error(e) {
-    fail Failure.write_failed("{e}")
+    if e.reason != :link { fail Failure.write_failed("{e}") }
+    fail Failure.write_failed("\"{e.path}\": it's a link, and won't be replaced")
   }
 
   io.with_stdout(add => sheet.write(given, strip, traced, piece => add(piece))) catch e {

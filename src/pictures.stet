@@ -35,6 +35,8 @@ fn commit_both(first: PendingFile, second: PendingFile) {
 
 // Writes the picture under a hidden name, which is removed unless `finish` commits it.
 fn with_draft(folder: io.Folder, picture: Picture, finish: fn(PendingFile) fails io.Error) {
+  if folder.stat(picture.name)?.kind == :link { fail folder.error(picture.name, :link) }
+
   options = SaveOptions { mode: 0o666 }
   file_changes.with_uncommitted_file_in(folder, picture.name, options, draft => {
     {
