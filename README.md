@@ -13,13 +13,14 @@ It prints the working order and where each thread ends, and saves two pictures i
   key gives each kind of stitch an ink. With more than six kinds, not counting the turn, each also has
   a letter, which follows the pin's number, as in `12D`, and begins its line of the key, as in
   `D: CTpCT`. The letters skip C, L, P, R, T, I and O, and after Z come AA, AB and AD. Turns have none.
+  The numbers shrink to fit between the pins, so on a fine grid they can be too small to read.
 - **preview.svg** shows each thread in its color, passing over and under the others. The threads
   settle as if they were pulled taut, and are drawn thinner if they'd hide a crossing. If that isn't
   enough, or they'd cross anywhere that they aren't worked, as long plaits can, the whole strip is
   drawn as a diagram instead, with a straight braid at each pin. The preview is enlarged, for viewing
   on a screen: its threads are always 1.1 mm thick, so its page can be meters wide. A light thread has a
   dark outline, and a dark thread a light one. Each has a WCAG contrast of at least 3 to 1 with its
-  outline, and one of the two has that with the background.
+  outline, and one of the two has that with the background. A very long preview opens slowly.
 
 With `--paper` it saves a third, **pin-pages.html**, which is the pattern cut into pages to print.
 
@@ -50,7 +51,8 @@ any that it made above it. If only printing the sheet fails, the new pictures st
 
 - The disk needs room for all the new pictures beside the old ones.
 - A crash, or a disk that fails just as the finished pictures are put in place, can leave some old and
-  some new, or the old pattern, the old pages or an unfinished picture under a hidden name.
+  some new, or the old pattern, the old pages or an unfinished picture under a hidden name. Ctrl-C
+  during a save counts as a crash.
 
 Runs that save in one folder at once take turns, by a lock on the folder that ends even if its run is
 killed. A folder that you may not list can't be locked, so there the save makes a file, .pictures.lock,
@@ -90,6 +92,9 @@ a repeat is the tile's height times the spacing of rows. The sheet then also say
           2       960  gold
          12      1260  ivory
           4       420  teal
+
+A length counts whole repeats along each edge. So the pins may span a row less, and a piece whose ends
+slant has less than that at its full width.
 
 **The amount to wind is a rule of thumb:** one and a half times the thread's way, in straight lines
 from pin to pin, plus 30 cm, rounded up. Thick thread or long plaits may take more. In choosing repeats
