@@ -50,7 +50,7 @@ None.
 - Whole numbers go up to 1,000,000, and the grid is at least 0.1 mm.
 - A strip takes about 0.02 to 0.05 ms and 2 to 4 KB of memory for each move, and twists cost the most.
   So 100,000 pins of torchon take about 10 s and 1 GB, and 1,000,000 moves take 20 to 50 s and 2 to 4 GB.
-  The worst that's known, 99,999 pairs with turns of 50,000 twists, takes minutes and about 7 GB.
+  The worst that's known, 99,999 pairs with turns of 50,000 twists, takes 3 minutes and 9 GB.
 - Refusing one of the sample grounds for its size takes under a second and 100 MB, whatever size is
   asked for, and even with plaits of thousands of moves.
 - Nothing is saved for a ground that's refused, and a picture never overwrites the ground's file.
