@@ -35,9 +35,9 @@ const pages_name: Str = "pin-pages.html"
 type Failure = refused(Text) | bad_usage(Text) | write_failed(Text)
 
 // Nothing is saved for a ground that's refused.
-claim before io.make_folders(_, _) { Strip.new returned _ and preview.draw returned _ }
+claim before output.with_folder(_, _) { Strip.new returned _ and preview.draw returned _ }
 claim before pictures.save(_, _, _, _) { Strip.new returned _ and preview.draw returned _ }
-claim before io.make_folders(_, _) { draw_pages returned _ }
+claim before output.with_folder(_, _) { draw_pages returned _ }
 claim before pictures.save(_, _, _, _) { draw_pages returned _ }
 
 // The folder is only removed after a failed save.
