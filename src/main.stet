@@ -1,13 +1,12 @@
-// The lace command. Only this module, output.stet and pictures.stet touch files and the terminal.
+// The lace command. It reads the ground and prints the sheet, and leaves the folder to saving.stet.
 import cli
 import io
 import system
 import ./ground { Ground, Length, Order, Pairs, Repeats }
-import ./output
 import ./pages { Paper }
 import ./pattern
-import ./pictures { Picture, Third }
 import ./preview
+import ./saving { Drawn }
 import ./sheet
 import ./strip { Strip }
 import ./tracing
@@ -29,28 +28,13 @@ Options is cli.Cli {
   ground as "GROUND", folder as "FOLDER", paper as "--paper", order as "--order"
 }
 
-const pages_name: Str = "pin-pages.html"
-
 // Each holds the message for the user.
 type Failure = refused(Text) | bad_usage(Text) | write_failed(Text)
 
 // Nothing is saved for a ground that's refused.
-claim before output.with_folder(_, _) { Strip.new returned _ and preview.draw returned _ }
-claim before pictures.save(_, _, _, _) { Strip.new returned _ and preview.draw returned _ }
-claim before output.with_folder(_, _) { draw_pages returned _ }
-claim before pictures.save(_, _, _, _) { draw_pages returned _ }
-
-// The folder is only removed after a failed save.
-claim before io.remove_folder_if_empty(_, _) { pictures.save failed _ }
-
-claim never uses files except [
-  io.read_text,
-  io.is_same_file,
-  output.with_folder,
-  io.Folder.stat,
-  io.remove_folder_if_empty,
-  pictures.save,
-]
+claim before saving.save(_, _, _) { Strip.new returned _ and preview.draw returned _ }
+claim before saving.save(_, _, _) { draw_pages returned _ }
+claim never uses files except [io.read_text, saving.save]
 
 // The ground's file, with any settings that the command line overrides.
 fn read_ground(options: Options) -> Ground {
@@ -77,47 +61,6 @@ fn draw_pages(options: Options, given: Ground, strip: Strip) -> Text? {
   pages.draw(given, strip, paper) catch e { fail Failure.refused("{options.ground.text()}: {e}") }
 }
 
-fn save_pictures(options: Options, first: Picture, second: Picture, pin_pages: Str?) {
-  var names: List<Str> = [first.name, second.name]
-  if pin_pages is not none { names.push(pages_name) }
-
-  path = options.folder.path()
-  output.with_folder(path, (folder, is_new) => {
-    for name in names {
-      if is_ground(options, folder, name) {
-        fail Failure.bad_usage("saving {name} would overwrite the ground")
-      }
-    }
-
-    third: Third = if pin_pages is some(text) {
-      :save(Picture { name: pages_name, text })
-    } else if folder.stat(pages_name)?.kind == :file
-        and not is_ground(options, folder, pages_name) {
-      :remove(pages_name)
-    } else {
-      :leave
-    }
-
-    pictures.save(folder, first, second, third) catch e {
-      // The picture's failure is the one to report, even if the folder can't be removed.
-      if is_new {
-        _ = io.remove_folder_if_empty(path) catch _ {}
-      }
-
-      fail e
-    }
-  }) catch output.Unusable(unusable) {
-    listed = "{names[..names.size - 1].join(", ")} and {names[names.size - 1]}"
-    fail Failure.write_failed("{unusable.cause}, so {listed} can't be saved")
-  }
-}
-
-// A link isn't followed, wherever it leads.
-fn is_ground(options: Options, folder: io.Folder, name: Str) -> Bool {
-  folder.stat(name)?.kind != :link
-    and io.is_same_file(options.ground.path(), "{options.folder.path()}/{name}")
-}
-
 fn run(options: Options) {
   given = read_ground(options)
   strip = Strip(given) catch e { fail Failure.refused("{options.ground.text()}: {e}") }
@@ -128,14 +71,10 @@ fn run(options: Options) {
     fail Failure.refused("{options.ground.text()}: {e}")
   }
 
-  save_pictures(
-    options,
-    Picture { name: "pins.svg", text: pins },
-    Picture { name: "preview.svg", text: threads },
-    pin_pages,
-  ) catch io.Error(e) {
-    if e.reason != :link { fail Failure.write_failed("{e}") }
-    fail Failure.write_failed("\"{e.path}\": it's a link, and won't be replaced")
+  drawn = Drawn { pattern: pins, preview: threads, pages: pin_pages }
+  saving.save(drawn, options.folder.path(), options.ground.path()) catch e {
+    if e is :would_overwrite_ground(_) { fail Failure.bad_usage("{e}") }
+    fail Failure.write_failed("{e}")
   }
 
   io.with_stdout(add => sheet.write(given, strip, traced, piece => add(piece))) catch e {

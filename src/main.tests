@@ -916,6 +916,7 @@ test "an old picture keeps its permissions, and a new one gets the usual ones" w
   })
 }
 
+const pages_name: Str = "pin-pages.html"
 const pages_path: Str = "out/pin-pages.html"
 
 test "a paper adds the pages, and the next run without one removes them" with scenarios {

@@ -2,21 +2,30 @@ import system { FakeDisk }
 
 with Fs, Disk, FileInfo, FileControl = FakeDisk.new()
 
-test "a failure at any step changes nothing, until the second picture is in place" {
-  var old_names: List<Text> = each([], ["a"], ["b"], ["a", "b"])
-  third: Third = each(:leave, :remove("c"), :save(Picture { name: "c", text: "new c" }))
-  if third is not :leave and each(false, true) { old_names.push("c") }
-  new_names: List<Text> = if third is :save(_) { ["a", "b", "c"] } else { ["a", "b"] }
+test "a failure at any step changes nothing, until the preview is in place" {
+  var old_names: List<Text> = each([], ["pins.svg"], ["preview.svg"], ["pins.svg", "preview.svg"])
+  var new_names: List<Text> = ["pins.svg", "preview.svg"]
+  var changes: List<Change> = [
+    Change { picture: :pattern, action: :write("new pins.svg") },
+    Change { picture: :preview, action: :write("new preview.svg") },
+  ]
+  for_pages: Action? = each(none, :remove, :write("new pin-pages.html"))
+  if for_pages is some(action) {
+    changes.push(Change { picture: :pages, action })
+    if each(false, true) { old_names.push("pin-pages.html") }
+    if action is :write(_) { new_names.push("pin-pages.html") }
+  }
+
   folder = io.Folder.open_or_create("out")
   for name in old_names { folder.save(name, "old") }
 
   before = (folder.list(""), Fs.files)
-  (earlier_steps, most_steps) = (Fs.changes_tried, if third is :leave { 24 } else { 36 })
+  (earlier_steps, most_steps) = (Fs.changes_tried, if for_pages is none { 24 } else { 36 })
   Fs.failing_changes = [each(0..most_steps)]
-  (first, second) = (Picture { name: "a", text: "new a" }, Picture { name: "b", text: "new b" })
-  save(folder, first, second, third) catch e {
+  apply(changes, folder) catch e {
     if Disk.publish.calls.count(call => call.result is :done) < old_names.size + new_names.size {
-      expect e.path is "out/a" | "out/b" or (e.path == "out/c" and third is not :leave)
+      expect e.path is "out/pins.svg" | "out/preview.svg"
+        or (e.path == "out/pin-pages.html" and for_pages is not none)
       expect (folder.list(""), Fs.files) == before
     }
 
@@ -24,7 +33,7 @@ test "a failure at any step changes nothing, until the second picture is in plac
   }
 
   // A save goes on if it's only the old file's permissions that couldn't be copied.
-  expect folder.list_names("") == new_names
+  expect folder.list_names("") == new_names.sorted()
   for name in new_names { expect folder.read_text(name) == "new {name}" }
   expect Fs.changes_tried - earlier_steps < most_steps
 }

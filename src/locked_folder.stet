@@ -1,4 +1,4 @@
-// The folder that the pictures go in. Only one run at a time may use it.
+// A folder that only one run at a time may use. Other runs wait until it's released.
 import io
 
 // It only exists while a run saves in a folder that can't be locked itself.
@@ -10,28 +10,23 @@ const most_tries = 100
 // A year is as good as forever, which would have the library print its own advice after a while.
 const longest_wait = 24h * 365
 
-// The folder can't be made, opened or locked.
-pub data Unusable { cause: io.Error }
-
 // A lock ends when it's dropped, or when its run is killed.
 type Lock = on_folder(io.Lock) | on_file(io.File) | unavailable
 
-data Held { folder: io.Folder, lock: Lock }
-
-// Makes the folder if need be, and keeps other runs waiting until `work` ends. That's told whether
-// the folder had to be made.
-pub fn with_folder<E>(path: Path, work: fn(io.Folder, Bool) fails E) {
-  var is_new = false
-  held = hold(path, edit is_new, most_tries) catch cause { fail Unusable { cause } }
-  work(held.folder, is_new) catch e {
-    held.release()
-    fail e
-  }
-
-  held.release()
+pub type LockedFolder {
+  pub readonly folder: io.Folder,
+  pub readonly path: Path,
+  is_new: Bool,  // Whether this run had to make it.
+  lock: Lock,
 }
 
-fn hold(path: Path, edit is_new: Bool, tries: Int) -> Held fails io.Error {
+// Makes the folder if need be, and waits for this run's turn.
+pub fn open(path: Path) -> LockedFolder {
+  var is_new = false
+  open_with_tries(path, edit is_new, most_tries)
+}
+
+fn open_with_tries(path: Path, edit is_new: Bool, tries: Int) -> LockedFolder fails io.Error {
   {
     folder = io.Folder.open_to_edit(path) catch e {
       if e.reason == :missing { is_new = true }
@@ -41,10 +36,10 @@ fn hold(path: Path, edit is_new: Bool, tries: Int) -> Held fails io.Error {
 
     lock = wait_for_lock(folder)
     if not is_same(io.stat(path), folder.stat()) { fail io.error(path, :missing) }
-    Held { folder, lock }
+    LockedFolder { folder, path, is_new, lock }
   } catch e {
     if e.reason != :missing or tries == 1 { fail e }
-    hold(path, edit is_new, tries - 1)
+    open_with_tries(path, edit is_new, tries - 1)
   }
 }
 
@@ -78,7 +73,15 @@ fn is_same(named: io.Stat?, opened: io.Stat?) -> Bool {
   (named, opened) is (some(one), some(other)) and one.is_same_file(other)
 }
 
-fn Held.release(take self) {
+// Takes back a folder that this run made, if it's empty. The run's own failure is the one to
+// report, even if the folder can't be removed.
+pub fn LockedFolder.remove_if_new(self) {
+  if @is_new {
+    _ = io.remove_folder_if_empty(@path) catch _ {}
+  }
+}
+
+pub fn LockedFolder.release(take self) {
   // The save is over, so this can't fail it. The next run takes over a file that's left.
   if @lock is :on_file(_) {
     @folder.remove(lock_name) catch _ {}
