@@ -1,18 +1,19 @@
 // These tests run the real main on a simulated machine.
-import file_details
 import server/scenarios {
   CommandResult, main_host, read_file, run_command, start_command, write_file,
 }
 import sim
+import ./occupants {
+  Occupant, any_occupant, contents_of, expect_failed_save, expect_pages_left, expect_saved, mode_of,
+  occupy, old_picture, pages_name, pages_path, picture_names, private_picture, read_only, set_mode,
+  snapshot, svg_names,
+}
 import ./reading
+import ./running { small_strip, with_tool }
 import ./samples
 
 const torchon: Str = embed "../grounds/torchon.lace"
 const rose: Str = embed "../grounds/rose.lace"
-
-fn with_tool(scene: fn()) {
-  scenarios.run(main, autostart: false, files: [("torchon", torchon)], scene)
-}
 
 test "prints the working order, and where each thread ends" with scenarios {
   sheet = """
@@ -529,7 +530,7 @@ test "either option for the size overrides either line" with scenarios {
     expect lines[1] == "12 pairs, 3 repeats, 33 stitches, 6 turns" and lines[2] == third_line
 
     expect run_command("torchon plain --repeats 3").exit_code == 0
-    expect picture_names.all(name => read_file("out/{name}") == read_file("plain/{name}"))
+    expect svg_names.all(name => read_file("out/{name}") == read_file("plain/{name}"))
   })
 }
 
@@ -747,7 +748,7 @@ test "asking for the diagonal order changes nothing" with scenarios {
     outcome = run_command("asked out {small_strip} --paper a4 {option}")
     expect outcome.exit_code == 0
       and outcome == run_command("torchon plain {small_strip} --paper a4")
-    expect three_names.all(name => read_file("out/{name}") == read_file("plain/{name}"))
+    expect picture_names.all(name => read_file("out/{name}") == read_file("plain/{name}"))
   })
 }
 
@@ -799,125 +800,61 @@ test "a reader that goes away ends the tool with 141, and the new pictures stay"
     process = start_command("torchon out")
     process.close_output()
     expect process.wait_for_exit(1m) == 141
-    expect picture_names.all(name => read_file("out/{name}") is not none)
+    expect svg_names.all(name => read_file("out/{name}") is not none)
   })
 }
 
-const picture_names: List<Text> = ["pins.svg", "preview.svg"]
-const small_strip: Str = "--pairs 3 --repeats 1"
-
-// What has a picture's name before a run.
-table Occupant | can_be_replaced: Bool {
-  nothing      | true
-  picture      | true
-  write_only   | true
-  read_only    | false
-  folder       | false
-  link         | false
-  pipe         | false
-}
-
-fn Occupant.put_at(self, path: Path) {
-  if self is :picture | :write_only | :read_only { io.save(path, "an old picture") }
-  match self {
-    :nothing | :picture => {}
-    :write_only => file_details.chmod(path, 0o200)
-    :read_only => file_details.chmod(path, 0o444)
-    :folder => io.make_folders(path)
-    :link => file_details.make_symlink("elsewhere", path)
-    :pipe => file_details.make_pipe(path, 0o644)
-  }
-}
-
-// Every name on the disk, with each file's identity, time and contents.
-data Snapshot { names: List<(Text, io.Stat?)>, contents: Map<Text, List<u8>> }
-
-fn snapshot() -> Snapshot {
-  entries = io.walk(".", _ => true) catch e { panic("{e}") }
-  Snapshot {
-    names: entries.map(
-      entry => (entry.name, if entry.stat.kind == :folder { none } else { some(entry.stat) })
-    ),
-    contents: main_host().edit_disk(disk => disk.files),
-  }
-}
-
-// A run that couldn't save a picture has to name it, and change nothing.
-fn expect_failed_save(outcome: CommandResult, name: Str, before: Snapshot) {
-  expect outcome.exit_code == 3 and outcome.stdout == ""
-  expect outcome.stderr.contains("lace: \"out/{name}\": ")
-  expect snapshot() == before
-}
-
-// The two pictures are new, and no other file is beside them.
-fn expect_saved(outcome: CommandResult) {
-  expect outcome.exit_code == 0 and outcome.stderr == ""
-  expect picture_names.all(name => read_file("out/{name}")?.ends_with("</svg>\n") == true)
-
-  // The fake keeps the bytes of a file that was removed while open, under a key that's no path.
-  paths = main_host().edit_disk(disk => disk.files.keys()).filter(key => key[0] != 0)
-  expect paths.sorted() == ["out/pins.svg", "out/preview.svg", "torchon"]
-}
-
 test "both pictures are saved or nothing changes, whatever has their names" with scenarios {
-  occupants = [each(Occupant.all), each(Occupant.all)]
+  occupants = [any_occupant(), any_occupant()]
   with_tool(() => {
-    occupy(picture_names, occupants)
+    for index, name in svg_names { occupy([name], occupants[index]) }
     before = snapshot()
     outcome = run_command("torchon out {small_strip}")
-    if occupants.find_where(occupant => not occupant.can_be_replaced) is some(index) {
-      expect_failed_save(outcome, picture_names[index], before)
+    if occupants.find_where(occupant => not occupant.can_be_replaced()) is some(index) {
+      expect_failed_save(outcome, svg_names[index], before)
     } else {
-      expect_saved(outcome)
+      expect_saved(outcome, svg_names)
     }
   })
 }
 
 test "a disk that fills up during either picture is left as it was" with scenarios {
-  old_names: List<Text> = each([], ["notes"], ["pins.svg"], ["preview.svg"], picture_names)
+  old_names: List<Text> = each([], ["notes"], ["pins.svg"], ["preview.svg"], svg_names)
   too_large = each(0, 1)
   with_tool(() => {
     expect run_command("torchon roomy {small_strip}").exit_code == 0
-    sizes = picture_names.map(name => read_file("roomy/{name}")?.size else panic("no {name}"))
-    for name in old_names { write_file("out/{name}", "old") }
+    sizes = svg_names.map(name => read_file("roomy/{name}")?.size else panic("no {name}"))
+    occupy(old_names, old_picture)
 
     before = snapshot()
     main_host().edit_disk(disk => { disk.free_bytes = sizes[..too_large + 1].sum() - 100 })
     outcome = run_command("torchon out {small_strip}")
-    expect_failed_save(outcome, picture_names[too_large], before)
+    expect_failed_save(outcome, svg_names[too_large], before)
   })
 }
 
 test "two runs can save the same lace at once" with scenarios {
   with_tool(() => {
-    for name in picture_names { write_file("out/{name}", "old") }
+    occupy(svg_names, old_picture)
     scenarios.check_concurrent("torchon out {small_strip}", "torchon out {small_strip}")
   })
 }
 
 test "pictures can be saved in a folder that may be written but not listed" with scenarios {
   with_tool(() => {
-    write_file("out/pins.svg", "old")
-    file_details.chmod("out", 0o300) catch e { panic("{e}") }
-    expect_saved(run_command("torchon out {small_strip}"))
+    occupy(["pins.svg"], old_picture)
+    set_mode("out", 0o300)
+    expect_saved(run_command("torchon out {small_strip}"), svg_names)
   })
-}
-
-fn mode_of(path: Path) -> Int? {
-  (file_details.metadata(path, false) catch e { panic("{e}") })?.mode
 }
 
 test "an old picture keeps its permissions, and a new one gets the usual ones" with scenarios {
   with_tool(() => {
-    write_file("out/pins.svg", "old")
-    file_details.chmod("out/pins.svg", 0o660) catch e { panic("{e}") }
-    expect_saved(run_command("torchon out {small_strip}"))
+    occupy(["pins.svg"], :file(0o660))
+    expect_saved(run_command("torchon out {small_strip}"), svg_names)
     expect mode_of("out/pins.svg") == 0o660 and mode_of("out/preview.svg") == 0o644
   })
 }
-
-const pages_name: Str = "pin-pages.html"
-const pages_path: Str = "out/pin-pages.html"
 
 test "a paper adds the pages, and the next run without one removes them" with scenarios {
   (paper, size) = each((Paper.a4, "A4"), (Paper.letter, "letter"))
@@ -925,12 +862,13 @@ test "a paper adds the pages, and the next run without one removes them" with sc
   html = pages.draw(given, Strip(given), paper)
   with_tool(() => {
     paged = run_command("torchon out {small_strip} --paper {paper.name}")
+    expect_saved(paged, picture_names)
     expect read_file(pages_path) == html and html.contains("size: {size} portrait")
-    others = picture_names.map(name => read_file("out/{name}"))
+    others = svg_names.map(name => read_file("out/{name}"))
 
     plain = run_command("torchon out {small_strip}")
-    expect_saved(plain)
-    expect plain == paged and picture_names.map(name => read_file("out/{name}")) == others
+    expect_saved(plain, svg_names)
+    expect plain == paged and svg_names.map(name => read_file("out/{name}")) == others
   })
 }
 
@@ -944,29 +882,17 @@ test "more than 200 pages are refused" with scenarios {
   })
 }
 
-fn occupy(names: [Text], occupants: [Occupant]) {
-  {
-    io.make_folders("out")
-    for index, name in names { occupants[index].put_at("out/{name}") }
-  } catch e {
-    panic("{e}")
-  }
-}
-
-const three_names: List<Text> = ["pins.svg", "preview.svg", "pin-pages.html"]
-
 test "all three pictures are saved or nothing changes" with scenarios {
-  others = [Occupant.nothing, :picture, :folder]
-  occupants = [each(others), each(others), each(Occupant.all)]
+  others = [Occupant.nothing, old_picture, :folder]
+  occupants = [each(others), each(others), any_occupant()]
   with_tool(() => {
-    occupy(three_names, occupants)
+    for index, name in picture_names { occupy([name], occupants[index]) }
     before = snapshot()
     outcome = run_command("torchon out {small_strip} --paper a4")
-    if occupants.find_where(occupant => not occupant.can_be_replaced) is some(index) {
-      expect_failed_save(outcome, three_names[index], before)
+    if occupants.find_where(occupant => not occupant.can_be_replaced()) is some(index) {
+      expect_failed_save(outcome, picture_names[index], before)
     } else {
-      expect outcome.exit_code == 0 and read_file(pages_path)?.ends_with("</html>\n") == true
-      expect picture_names.all(name => read_file("out/{name}")?.ends_with("</svg>\n") == true)
+      expect_saved(outcome, picture_names)
       expect snapshot().contents.size == 4
     }
   })
@@ -981,28 +907,29 @@ test "a folder in the pages' place fails the save of a piece" with scenarios {
 }
 
 test "old pages are only removed if they're a plain file, by a save that succeeds" with scenarios {
-  (preview_occupant, occupant) = (each(Occupant.picture, :folder), each(Occupant.all))
+  (preview_occupant, occupant) = (each(old_picture, Occupant.folder), any_occupant())
   with_tool(() => {
-    occupy(three_names, [:picture, preview_occupant, occupant])
+    occupy(["pins.svg"], old_picture)
+    occupy(["preview.svg"], preview_occupant)
+    occupy([pages_name], occupant)
     before = snapshot()
     outcome = run_command("torchon out {small_strip}")
-    if preview_occupant == :folder { return expect_failed_save(outcome, "preview.svg", before) }
-    match occupant {
-      :nothing | :picture | :write_only => expect_saved(outcome)
-      :read_only => expect_failed_save(outcome, pages_name, before)
-      :folder | :link | :pipe => {
-        expect outcome.exit_code == 0 and outcome.stderr == ""
-        kept = before.names.first_where(((name, _)) => name == pages_path) else panic("no pages")
-        expect snapshot().names.has(kept)
-      }
+    if preview_occupant is :folder { return expect_failed_save(outcome, "preview.svg", before) }
+    if occupant is :folder | :link(_) | :pipe {
+      expect_pages_left(outcome, before)
+    } else if occupant.can_be_replaced() {
+      expect_saved(outcome, svg_names)
+    } else {
+      expect_failed_save(outcome, pages_name, before)
     }
   })
 }
 
 test "write-protected pages fail a run in the same way with or without a paper" with scenarios {
-  other = each(Occupant.nothing, :picture)
+  other = each(Occupant.nothing, old_picture)
   with_tool(() => {
-    occupy(three_names, [other, other, :read_only])
+    occupy(svg_names, other)
+    occupy([pages_name], read_only)
     before = snapshot()
     outcome = run_command("torchon out {small_strip}")
     expect_failed_save(outcome, pages_name, before)
@@ -1018,17 +945,17 @@ test "a ground with the pages' name is neither overwritten nor removed" with sce
     expect run_command("{pages_path} out").exit_code == 0
     expect read_file(pages_path) == torchon
 
-    file_details.chmod("out/pin-pages.html", 0o444) catch e { panic("{e}") }
+    set_mode("out/pin-pages.html", 0o444)
     expect run_command("{pages_path} out {small_strip}").exit_code == 0
   })
 }
 
 test "a disk that fills up during the pages is left as it was" with scenarios {
-  old_names: List<Text> = each([], three_names)
+  old_names: List<Text> = each([], picture_names)
   with_tool(() => {
     expect run_command("torchon roomy {small_strip} --paper a4").exit_code == 0
-    needed = three_names.sum(name => read_file("roomy/{name}")?.size else panic("no {name}"))
-    for name in old_names { write_file("out/{name}", "old") }
+    needed = picture_names.sum(name => read_file("roomy/{name}")?.size else panic("no {name}"))
+    occupy(old_names, old_picture)
 
     before = snapshot()
     main_host().edit_disk(disk => { disk.free_bytes = needed - 100 })
@@ -1039,7 +966,7 @@ test "a disk that fills up during the pages is left as it was" with scenarios {
 test "two runs can replace or remove the pages at once" with scenarios {
   command = "torchon out {small_strip} {each("", "--paper a4")}"
   with_tool(() => {
-    for name in three_names { write_file("out/{name}", "old") }
+    occupy(picture_names, old_picture)
     scenarios.check_concurrent(command, command)
   })
 }
@@ -1047,7 +974,7 @@ test "two runs can replace or remove the pages at once" with scenarios {
 test "two different laces at once leave the pictures of one" with scenarios {
   with_tool(() => {
     write_file("cloth", cloth)
-    for name in three_names { write_file("out/{name}", "old") }
+    occupy(picture_names, old_picture)
     scenarios.check_concurrent(
       "torchon out {small_strip} --paper a4",
       "cloth out {small_strip} --paper a4",
@@ -1055,33 +982,16 @@ test "two different laces at once leave the pictures of one" with scenarios {
   })
 }
 
-// Each name in a folder, with its mode and its text.
-fn contents_of(folder: Path) -> List<(Text, Int?, Text)> {
-  {
-    file_details.chmod(folder, 0o700)
-    io.list_names(folder)
-      .map(name => (name, mode_of("{folder}/{name}"), io.read_text("{folder}/{name}")))
-  } catch e {
-    panic("{e}")
-  }
-}
-
-fn put_private_pictures(folder: Path, folder_mode: Int) {
-  {
-    io.make_folders(folder)
-    for name in three_names { io.save_private("{folder}/{name}", "old") }
-    file_details.chmod(folder, folder_mode)
-  } catch e {
-    panic("{e}")
-  }
-}
-
 test "three runs at once leave the folder as they would in turn" with scenarios {
   set_time_limit(120s)
   folder_mode = each(0o700, 0o300)
   runs = ["--pairs 2 --paper a4", "--pairs 3 --paper a4", each("--pairs 4", "--pairs 4 --paper a4")]
   with_tool(() => {
-    for folder in ["out", "turns"] { put_private_pictures("./{folder}", folder_mode) }
+    for folder in ["out", "turns"] {
+      occupy(picture_names, private_picture, "./{folder}")
+      set_mode("./{folder}", folder_mode)
+    }
+
     simulate(only: [], () => {
       sim.set_max_delay(10ms)
       started = runs.map(options => start_command("torchon out --repeats 1 {options}"))
@@ -1107,7 +1017,8 @@ const most_operations = 90
 test "a run that's killed doesn't hold up the next" with scenarios {
   (folder_mode, operation) = (each(0o700, 0o300), each(1..=most_operations))
   with_tool(() => {
-    put_private_pictures("out", folder_mode)
+    occupy(picture_names, private_picture)
+    set_mode("out", folder_mode)
     (_, killed) = sim.pause_at_file_operation(
       operation,
       1m,
@@ -1138,19 +1049,11 @@ test "a run that fails in a new folder doesn't take it from another" with scenar
 test "pictures can be saved on a disk that has no locks" with scenarios {
   folder_mode = each(0o700, 0o300)
   with_tool(() => {
-    put_private_pictures("out", folder_mode)
+    occupy(picture_names, private_picture)
+    set_mode("out", folder_mode)
     main_host().edit_disk(disk => { disk.has_flock = false })
-    expect_saved(run_command("torchon out {small_strip}"))
+    expect_saved(run_command("torchon out {small_strip}"), svg_names)
   })
-}
-
-fn put_link(target: Path, name: Str) {
-  {
-    io.make_folders("out")
-    file_details.make_symlink(target, "out/{name}")
-  } catch e {
-    panic("{e}")
-  }
 }
 
 fn link_refusal(name: Str) -> CommandResult {
@@ -1162,25 +1065,23 @@ fn link_refusal(name: Str) -> CommandResult {
 
 test "a link in the pattern's place is refused in one plain line" with scenarios {
   with_tool(() => {
-    put_link("elsewhere", "pins.svg")
+    occupy(["pins.svg"], :link("elsewhere"))
     expect run_command("torchon out {small_strip}") == link_refusal("pins.svg")
   })
 }
 
 test "any link is refused in any picture's place, but left alone if there are no pages"
     with scenarios {
-  (name, paper) = (each(three_names), each("", "--paper a4"))
+  (name, paper) = (each(picture_names), each("", "--paper a4"))
   target: Path =
     each("notes", ".", "pins.svg", "missing", "../torchon", "../missing", "/tmp", "/dev/null")
   with_tool(() => {
-    write_file("out/notes", "kept")
-    for other in three_names.filter(other => other != name) { write_file("out/{other}", "old") }
-    put_link(target, name)
+    occupy(["notes"] + picture_names.filter(other => other != name), old_picture)
+    occupy([name], :link(target))
     before = snapshot()
     outcome = run_command("torchon out {small_strip} {paper}")
     if name == pages_name and paper == "" {
-      kept = before.names.first_where(((path, _)) => path == pages_path) else panic("no link")
-      expect outcome.exit_code == 0 and outcome.stderr == "" and snapshot().names.has(kept)
+      expect_pages_left(outcome, before)
     } else {
       expect outcome == link_refusal(name) and snapshot() == before
     }
