@@ -1,11 +1,9 @@
 import ./samples
 
-fn torchon() -> Ground { samples.sketch("2,2", ["a 0,0 -1,1 1,1", "b 1,1 0,2 2,2"]) }
-
 // Whether this chart of torchon passes. Stitch a is in lane 0, at rank 0 on both sides.
 fn passes(width: Int, length: Int, b_lane: Int, b_ranks: [Int; 2]) -> Bool {
   seats = [Seat { lane: 0, ranks: [0, 0] }, Seat { lane: b_lane, ranks: b_ranks }]
-  Chart { width, length, seats }.rules_out_circles(torchon())
+  Chart { width, length, seats }.rules_out_circles(samples.torchon())
 }
 
 test passes {

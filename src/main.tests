@@ -10,10 +10,9 @@ import ./occupants {
 }
 import ./reading
 import ./running { small_strip, with_tool }
-import ./samples
-
-const torchon: Str = embed "../grounds/torchon.lace"
-const rose: Str = embed "../grounds/rose.lace"
+import ./samples {
+  cloth_file, half_stitch_file, honeycomb_file, rose_file, torchon_file, torchon_file_with,
+}
 
 test "prints the working order, and where each thread ends" with scenarios {
   sheet = """
@@ -41,8 +40,6 @@ test "prints the working order, and where each thread ends" with scenarios {
   })
 }
 
-const cloth: Str = embed "../grounds/cloth.lace"
-
 test "dark threads keep their own colors" with scenarios {
   stdout = """
     Cloth and twist
@@ -68,7 +65,7 @@ test "dark threads keep their own colors" with scenarios {
 
     """
   with_tool(() => {
-    write_file("cloth", cloth)
+    write_file("cloth", cloth_file)
     chosen = "black,black,#000080,#27344b,#606060,ivory"
     expect run_command("cloth out {small_strip} --colors {chosen}") == CommandResult { stdout }
   })
@@ -97,7 +94,7 @@ test "a long name and a long plait are whole on the sheet" with scenarios {
 
     """
   with_tool(() => {
-    write_file("long", torchon.replace("Torchon ground", name).replace("0,0 CTpCT", "0,0 {plait}"))
+    write_file("long", torchon_file_with(plait, "CTpCT").replace("Torchon ground", name))
     expect run_command("long out {small_strip} --paper a4 --colors red") == CommandResult { stdout }
   })
 }
@@ -120,17 +117,18 @@ test "a folder that can't be made exits with 3" with scenarios {
 
 test "a preview that can't be saved leaves the old pattern" with scenarios {
   with_tool(() => {
-    write_file("rose", rose)
-    write_file("out/pins.svg", torchon)
+    write_file("rose", rose_file)
+    write_file("out/pins.svg", torchon_file)
     write_file("out/preview.svg/keep", "kept\n")
     stderr = "lace: \"out/preview.svg\": it's a folder\n"
     expect run_command("rose out") == CommandResult { exit_code: 3, stderr }
-    expect read_file("out/pins.svg") == torchon and read_file("out/preview.svg/keep") == "kept\n"
+    expect read_file("out/pins.svg") == torchon_file
+      and read_file("out/preview.svg/keep") == "kept\n"
   })
 }
 
 test "the sheet and both pictures are of the strip that the options ask for" with scenarios {
-  given = Ground { ..ground.parse(torchon), pairs: 3, repeats: 2, colors: [:named(:teal)] }
+  given = Ground { ..samples.torchon(), pairs: 3, repeats: 2, colors: [:named(:teal)] }
   strip = Strip(given)
   traced = tracing.follow(strip)
   (stdout, pins, threads) = (
@@ -207,10 +205,10 @@ test "a sampler has letters in its pattern, and none on its sheet" with scenario
 test "a picture never overwrites the ground" with scenarios {
   name = each("pins.svg", "preview.svg")
   with_tool(() => {
-    write_file(name, torchon)
+    write_file(name, torchon_file)
     stderr = "lace: saving {name} would overwrite the ground\n"
     expect run_command("{name} .") == CommandResult { exit_code: 2, stderr }
-    expect read_file(name) == torchon
+    expect read_file(name) == torchon_file
   })
 }
 
@@ -225,7 +223,7 @@ test "a circular ground is refused" with scenarios {
 
 test "a ground whose threads can't be drawn apart is refused" with scenarios {
   with_tool(() => {
-    write_file("flat", "{torchon}grid 1000000,0.1")
+    write_file("flat", "{torchon_file}grid 1000000,0.1")
     stderr =
       "lace: flat: the pins are too crowded to draw the threads apart, so space them more evenly\n"
     expect run_command("flat out --pairs 3 --repeats 1") == CommandResult { exit_code: 1, stderr }
@@ -250,7 +248,7 @@ test "the size that counts is the one after the options override the file" with 
     ("--pairs 1000000 --repeats 1", "3,000,002"),
   )
   with_tool(() => {
-    write_file("long", rose.replace("repeats 4", "repeats 2273"))
+    write_file("long", rose_file.replace("repeats 4", "repeats 2273"))
     stderr = "lace: long: the strip would have {pins} pins, and the most is 100,000\n"
     expect run_command("long out {options}") == CommandResult { exit_code: 1, stderr }
   })
@@ -262,7 +260,7 @@ test "options can make a huge strip of a small one, or a small of a huge" with s
     expect run_command("torchon out --pairs 1000000 --repeats 1000000")
       == CommandResult { exit_code: 1, stderr }
 
-    huge = torchon.replace("pairs 12", "pairs 1000000").replace("repeats 8", "repeats 1000000")
+    huge = torchon_file.replace("pairs 12", "pairs 1000000").replace("repeats 8", "repeats 1000000")
     write_file("huge", huge)
     outcome = run_command("huge out --pairs 3 --repeats 1")
     expect outcome.exit_code == 0 and outcome == run_command("torchon out --pairs 3 --repeats 1")
@@ -277,7 +275,7 @@ test "a mistake or a flaw is reported before the size" with scenarios {
     stitch c at 1,1 CT to 0,1 2,1
     stitch d at 0,1 CT to 0,0 0,2
     """
-  (text, reason) = each((circle, "circular"), ("{torchon}grid", "expected: grid"))
+  (text, reason) = each((circle, "circular"), ("{torchon_file}grid", "expected: grid"))
   with_tool(() => {
     write_file("bad", text)
     outcome = run_command("bad out --pairs 1000000 --repeats 1000000")
@@ -285,14 +283,9 @@ test "a mistake or a flaw is reported before the size" with scenarios {
   })
 }
 
-// Torchon, with these moves at its two stitches.
-fn plaited(first: Str, second: Str) -> Text {
-  torchon.replace("0,0 CTpCT", "0,0 {first}").replace("1,1 CTpCT", "1,1 {second}")
-}
-
 test "a strip of long plaits is refused for its moves, before its pages" with scenarios {
   with_tool(() => {
-    write_file("plaits", plaited("CT".repeat(1000), "CTpCT"))
+    write_file("plaits", torchon_file_with("CT".repeat(1000), "CTpCT"))
     stderr = "lace: plaits: the strip would have 32,096,000 moves, and the most is 1,000,000\n"
     expect run_command("plaits out --pairs 5 --length 80000 --paper a4 --order rows")
       == CommandResult { exit_code: 1, stderr }
@@ -301,12 +294,12 @@ test "a strip of long plaits is refused for its moves, before its pages" with sc
 }
 
 test "too many moves are refused with their count, unless there are too many pins" with scenarios {
-  tens = plaited("CT".repeat(10), "CT".repeat(10))
+  tens = torchon_file_with("CT".repeat(10), "CT".repeat(10))
   (text, options, reason) = each(
     (tens, "--pairs 99 --repeats 1000", "1,964,000 moves, and the most is 1,000,000"),
     (tens, "--pairs 10 --repeats 9091", "100,001 pins, and the most is 100,000"),
     (
-      plaited("{"CT".repeat(46)}LpRc", "CTpCT") + "edge TTpT",
+      torchon_file_with("{"CT".repeat(46)}LpRc", "CTpCT") + "edge TTpT",
       "--pairs 2 --repeats 9901",
       "1,000,001 moves, and the most is 1,000,000",
     ),
@@ -341,7 +334,7 @@ test "options can bring plaits within the limit on moves" with scenarios {
 
     """
   with_tool(() => {
-    tens = plaited("CT".repeat(10), "CT".repeat(10))
+    tens = torchon_file_with("CT".repeat(10), "CT".repeat(10))
     write_file("plaits", tens.replace("pairs 12\nrepeats 8", "pairs 99\nrepeats 1000\ncolors red"))
     expect run_command("plaits out {small_strip}") == CommandResult { stdout }
   })
@@ -453,16 +446,9 @@ test "a thread is measured through its changes of pair" with scenarios {
 }
 
 test "repeats in place of a length leave the sheet plain" with scenarios {
-  text = """
-    name Torchon
-    tile 2,2
-    stitch a at 0,0 CTpCT to -1,1 1,1
-    stitch b at 1,1 CTpCT to 0,2 2,2
-    colors red
-    length 1000000
-    """
+  text = torchon_file.replace("repeats 8", "colors red\nlength 1000000")
   stdout = """
-    Torchon
+    Torchon ground
     3 pairs, 1 repeat, 2 stitches, 2 turns
 
     Pin  Pairs  Moves  Stitch
@@ -508,7 +494,7 @@ test "fine repeats that just reach a length are enough" with scenarios {
 
     """)
   with_tool(() => {
-    write_file("fine", torchon.replace("repeats 8", "grid 2.4,0.7\nlength 500\ncolors red"))
+    write_file("fine", torchon_file.replace("repeats 8", "grid 2.4,0.7\nlength 500\ncolors red"))
     expect run_command("fine out --pairs 2 --length 21") == CommandResult { stdout }
   })
 }
@@ -524,7 +510,7 @@ test "either option for the size overrides either line" with scenarios {
   line = each("repeats 8", "length 1000000")
   (option, third_line) = each(("--repeats 3", ""), ("--length 21", "30 mm long"))
   with_tool(() => {
-    write_file("sized", torchon.replace("repeats 8", line))
+    write_file("sized", torchon_file.replace("repeats 8", line))
     outcome = run_command("sized out {option}")
     lines = outcome.stdout.lines()
     expect lines[1] == "12 pairs, 3 repeats, 33 stitches, 6 turns" and lines[2] == third_line
@@ -545,7 +531,7 @@ test "a length and repeats can't both be given as options" with scenarios {
 test "a length has the limit on pins that its repeats have" with scenarios {
   (grid, length, pins) = each(("5", 90_901, "100,001"), ("0.1", 1_000_000, "55,000,000"))
   with_tool(() => {
-    write_file("long", "{torchon}grid {grid}")
+    write_file("long", "{torchon_file}grid {grid}")
     stderr = "lace: long: the strip would have {pins} pins, and the most is 100,000\n"
     expect run_command("long out --pairs 10 --length {length}")
       == CommandResult { exit_code: 1, stderr }
@@ -644,14 +630,12 @@ test "a line can ask for rows, and the option overrides it" with scenarios {
 
     """
   with_tool(() => {
-    write_file("level", "{torchon}order rows")
+    write_file("level", "{torchon_file}order rows")
     command = "level out --pairs 3 --repeats 2 {red_and_ivory}"
     expect run_command(command) == CommandResult { stdout: in_rows }
     expect run_command("{command} --order diagonal") == CommandResult { stdout: diagonal }
   })
 }
-
-const honeycomb: Str = embed "../grounds/honeycomb.lace"
 
 test "a turn takes its place in the row like any other pin" with scenarios {
   stdout = """
@@ -687,13 +671,11 @@ test "a turn takes its place in the row like any other pin" with scenarios {
 
     """
   with_tool(() => {
-    write_file("honeycomb", "{honeycomb}order diagonal")
+    write_file("honeycomb", "{honeycomb_file}order diagonal")
     expect run_command("honeycomb out --pairs 6 --repeats 1 --order rows")
       == CommandResult { stdout }
   })
 }
-
-const net: Str = embed "../grounds/half-stitch.lace"
 
 test "a piece made to measure can be worked in rows" with scenarios {
   stdout = """
@@ -730,7 +712,7 @@ test "a piece made to measure can be worked in rows" with scenarios {
 
     """
   with_tool(() => {
-    write_file("net", net)
+    write_file("net", half_stitch_file)
     expect run_command("net out --pairs 4 --length 15 --paper a4 --order rows")
       == CommandResult { stdout }
 
@@ -744,7 +726,7 @@ test "a piece made to measure can be worked in rows" with scenarios {
 test "asking for the diagonal order changes nothing" with scenarios {
   (line, option) = each(("order diagonal", ""), ("order rows", "--order diagonal"))
   with_tool(() => {
-    write_file("asked", "{torchon}{line}")
+    write_file("asked", "{torchon_file}{line}")
     outcome = run_command("asked out {small_strip} --paper a4 {option}")
     expect outcome.exit_code == 0
       and outcome == run_command("torchon plain {small_strip} --paper a4")
@@ -755,7 +737,7 @@ test "asking for the diagonal order changes nothing" with scenarios {
 test "a wrong order in the file is a mistake, even if the option overrides it" with scenarios {
   option = each("", "--order rows")
   with_tool(() => {
-    write_file("bad", "{torchon}order columns")
+    write_file("bad", "{torchon_file}order columns")
     stderr = "lace: bad: line 9: expected: order rows, or order diagonal\n"
     expect run_command("bad out {option}") == CommandResult { exit_code: 1, stderr }
   })
@@ -858,7 +840,7 @@ test "an old picture keeps its permissions, and a new one gets the usual ones" w
 
 test "a paper adds the pages, and the next run without one removes them" with scenarios {
   (paper, size) = each((Paper.a4, "A4"), (Paper.letter, "letter"))
-  given = Ground { ..ground.parse(torchon), pairs: 3, repeats: 1 }
+  given = Ground { ..samples.torchon(), pairs: 3, repeats: 1 }
   html = pages.draw(given, Strip(given), paper)
   with_tool(() => {
     paged = run_command("torchon out {small_strip} --paper {paper.name}")
@@ -874,7 +856,7 @@ test "a paper adds the pages, and the next run without one removes them" with sc
 
 test "more than 200 pages are refused" with scenarios {
   with_tool(() => {
-    write_file("long", "{torchon}grid 50")
+    write_file("long", "{torchon_file}grid 50")
     stderr = "lace: long: the pattern would take more than 200 pages\n"
     expect run_command("long out --pairs 2 --length 60000 --paper a4")
       == CommandResult { exit_code: 1, stderr }
@@ -939,11 +921,11 @@ test "write-protected pages fail a run in the same way with or without a paper" 
 
 test "a ground with the pages' name is neither overwritten nor removed" with scenarios {
   with_tool(() => {
-    write_file(pages_path, torchon)
+    write_file(pages_path, torchon_file)
     stderr = "lace: saving pin-pages.html would overwrite the ground\n"
     expect run_command("{pages_path} out --paper a4") == CommandResult { exit_code: 2, stderr }
     expect run_command("{pages_path} out").exit_code == 0
-    expect read_file(pages_path) == torchon
+    expect read_file(pages_path) == torchon_file
 
     set_mode("out/pin-pages.html", 0o444)
     expect run_command("{pages_path} out {small_strip}").exit_code == 0
@@ -973,7 +955,7 @@ test "two runs can replace or remove the pages at once" with scenarios {
 
 test "two different laces at once leave the pictures of one" with scenarios {
   with_tool(() => {
-    write_file("cloth", cloth)
+    write_file("cloth", cloth_file)
     occupy(picture_names, old_picture)
     scenarios.check_concurrent(
       "torchon out {small_strip} --paper a4",

@@ -2,9 +2,7 @@ import ./ground { Spacing }
 import ./moves { Move }
 import ./pattern { Print, marks_in, printed_dot, printed_number, words_in }
 import ./reading { attribute, between, measure }
-import ./samples
-
-const torchon: Str = embed "../grounds/torchon.lace"
+import ./samples { torchon_file }
 
 fn sections_of(ground: Ground, paper: Paper) -> List<Text> {
   parts = draw(ground, Strip(ground), paper).split_text("<section>").map(part => "{part}")
@@ -201,7 +199,7 @@ test "a number that's wider than the usual overlap is whole on some page" {
 }
 
 fn torchon_pages(length: Int, paper: Paper) -> Int {
-  sections_of(samples.read(torchon).made_to(length), paper).size
+  sections_of(samples.torchon().made_to(length), paper).size
 }
 
 test torchon_pages {
@@ -224,19 +222,19 @@ test "a long line of the key only widens its own column" {
 
 test "the key has its own page only if the lace fills the last" {
   (pairs, repeats, pages) = each((12, 25, 1), (34, 8, 1), (34, 25, 2))
-  ground = Ground { ..samples.read(torchon), pairs, repeats }
+  ground = Ground { ..samples.torchon(), pairs, repeats }
   expect sections_of(ground, :a4).size == pages
   expect_printable(ground, :a4)
 }
 
 test "the key's pages count toward the most" {
-  var tall = Ground { ..samples.read("{torchon}grid 50"), pairs: 2 }.made_to(49_500)
+  var tall = Ground { ..samples.read("{torchon_file}grid 50"), pairs: 2 }.made_to(49_500)
   tall.stitches[0].moves = List.filled(2000, Move.cross) + [Move.pin]
   expect sections_of(tall, :a4) fails TooManyPages {}
 }
 
 test "200 pages are the most" {
-  tall = Ground { ..samples.read("{torchon}grid 50"), pairs: 2 }
+  tall = Ground { ..samples.read("{torchon_file}grid 50"), pairs: 2 }
   expect sections_of(tall.made_to(49_500), :a4).size == 200
   expect sections_of(tall.made_to(49_700), :a4) fails TooManyPages {}
 }
@@ -250,7 +248,7 @@ fn pins_in(svg: Str) -> List<Text> {
 // Only in rows does the left edge reach pin 100, and a second column of pages would make 222.
 test "longer numbers in rows don't take a pattern past the most pages" {
   (across, font_size) = each((14.15, 2.0), (14.2, 1.8), (14.23, 1.8), (14.29, 1.62))
-  diagonal = Ground { ..samples.read("{torchon}grid {across},1500"), repeats: 9 }
+  diagonal = Ground { ..samples.read("{torchon_file}grid {across},1500"), repeats: 9 }
   level = samples.in_rows(diagonal)
   parts = sections_of(level, :a4).map(section => read_part(section))
   expect sections_of(diagonal, :a4).size == 111 and parts.size == 111
@@ -265,7 +263,7 @@ test "longer numbers in rows don't take a pattern past the most pages" {
 }
 
 test "a pattern with too many pages in both orders is refused in rows" {
-  level = Ground { ..samples.read("{torchon}grid 14.31,1500"), repeats: 9, order: :rows }
+  level = Ground { ..samples.read("{torchon_file}grid 14.31,1500"), repeats: 9, order: :rows }
   expect sections_of(level, :a4) fails TooManyPages {}
 }
 
@@ -286,13 +284,13 @@ test "a name is whole on the page, and only smaller if it might not fit" {
     ("W".repeat(43), 3.479),
     ("e\u{301}".repeat(99), 0.69),
   )
-  ground = Ground { ..samples.read(torchon), name }
+  ground = Ground { ..samples.torchon(), name }
   title = between(sections_of(ground, :a4)[0], "<g", "</g>")
   expect words_in(title).replace("&#39;", "'") == name and measure(title, "font-size") == font_size
 }
 
 test "a ground's name can't add markup" {
-  ground = Ground { ..samples.read(torchon), name: "</title><script>&" }
+  ground = Ground { ..samples.torchon(), name: "</title><script>&" }
   html = draw(ground, Strip(ground), :a4)
   expect html.contains("&lt;script&gt;&amp;") and not html.contains("<script")
 }

@@ -44,8 +44,7 @@ test "a ground's name can't add markup" {
 }
 
 test "stitches that are worked differently have different inks" {
-  var ground =
-    copy samples.all().first_where(sample => sample.stitches.size == 12) else panic("no rose")
+  var ground = samples.rose()
   for twists, edit stitch in ground.stitches {
     stitch.moves = [moves.Move.cross, :pin] + List.filled(twists, moves.Move.twist)
   }
@@ -175,8 +174,7 @@ test "stitches with the same moves are one kind, and the turn is none" {
 }
 
 test "only the kinds that are in the strip count" {
-  var ground =
-    copy samples.all().first_where(sample => sample.stitches.size == 12) else panic("no rose")
+  var ground = samples.rose()
   for index, other in samples.sampler(12).stitches { ground.stitches[index].moves = other.moves }
 
   expect_same_as_sheet(Ground { ..ground, pairs: each(2..7) })
@@ -260,9 +258,8 @@ test "each number is nearest to what it names, and clear of the others" {
 }
 
 test "a steep torchon has no number beside its neighbor's pin" {
-  torchon = samples.sketch("2,2", ["a 0,0 -1,1 1,1", "b 1,1 0,2 2,2"])
   expect_readable(Ground {
-    ..torchon,
+    ..samples.torchon(),
     pairs: 14,
     repeats: 12,
     grid: Spacing { across: 2.0, down: 5.0 },

@@ -51,14 +51,8 @@ test "two threads cross in the picture just as often as they do on the pillow" {
 }
 
 test "each thread has its color, ends at its place, and is drawn again where it's on top" {
-  ground = samples.read("""
-    tile 2,2
-    pairs 3
-    repeats 1
-    colors red #010203 gold
-    stitch a at 0,0 CT to -1,1 1,1
-    stitch b at 1,1 CT to 0,2 2,2
-    """)
+  chosen: colors.Colors = [:named(:red), :rgb(0x010203), :named(:gold)]
+  ground = Ground { ..samples.torchon("CT"), pairs: 3, repeats: 1, colors: chosen }
   strip = Strip(ground)
   traced = tracing.follow(strip)
   svg = draw(ground, strip, traced)
@@ -175,10 +169,8 @@ test "the tests' measure of contrast gives the well-known figures" {
 // The colors of a whole thread, or of its parts that lie on top.
 data Paint { thread: Text, outline: Text, background: Text }
 
-const cloth: Str = embed "../grounds/cloth.lace"
-
 fn paints_of(chosen: colors.Colors) -> List<Paint> {
-  ground = Ground { ..samples.read(cloth), pairs: 2, repeats: 1, colors: chosen }
+  ground = Ground { ..samples.read(samples.cloth_file), pairs: 2, repeats: 1, colors: chosen }
   strip = Strip(ground)
   svg = draw(ground, strip, tracing.follow(strip))
   paths = svg.split('<').filter(tag => tag.starts_with("path"))
@@ -229,8 +221,7 @@ test "each named color but black has the dark outline, on the slate background" 
 
 // The rose mesh, with the same moves at every stitch.
 fn rose_of(letters: Str) -> Ground {
-  var rose =
-    copy samples.all().first_where(sample => sample.name == "Rose ground") else panic("no rose")
+  var rose = samples.rose()
   for edit stitch in rose.stitches { stitch.moves = moves.parse(letters) else panic("bad moves") }
   Ground { ..rose, grid: Spacing { across: 5.0, down: 5.0 }, pairs: 10, repeats: 3 }
 }
@@ -330,8 +321,7 @@ test "threads that pass within a hair of each other don't cross" {
 
 test "the preview agrees with the sheet where pairs go up the pillow" {
   set_time_limit(120s)
-  var sheared =
-    samples.sketch("2,4", ["a 0,0 1,-1 -1,3", "b 1,3 2,2 0,6", "c 0,2 1,1 -1,5", "d 1,1 2,0 0,4"])
+  var sheared = samples.sheared()
   letters = each("p", "TTTT", "C", "CT", "TTCTCTpCLL")
   for edit stitch in sheared.stitches {
     stitch.moves = moves.parse(letters) else panic("bad moves")

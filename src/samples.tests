@@ -10,12 +10,33 @@ import ./tracing { Tracing }
 
 const files = embed "../grounds/"
 
+pub const cloth_file: Str = embed "../grounds/cloth.lace"
+pub const half_stitch_file: Str = embed "../grounds/half-stitch.lace"
+pub const honeycomb_file: Str = embed "../grounds/honeycomb.lace"
+pub const rose_file: Str = embed "../grounds/rose.lace"
+pub const torchon_file: Str = embed "../grounds/torchon.lace"
+
+// Torchon's file, with these moves at its two stitches.
+pub fn torchon_file_with(first: Str, second: Str) -> Text {
+  torchon_file.replace("0,0 CTpCT", "0,0 {first}").replace("1,1 CTpCT", "1,1 {second}")
+}
+
 pub fn read(text: Str) -> Ground {
   ground.parse(text) catch e { panic("{e}") }
 }
 
 // Every ground that comes with the program.
 pub fn all() -> List<Ground> { files.map(((_, text)) => read(text.utf8_lossy())) }
+
+// Torchon, with the same moves at both stitches.
+pub fn torchon(letters: Str = "CTpCT") -> Ground { read(torchon_file_with(letters, letters)) }
+
+pub fn rose() -> Ground { read(rose_file) }
+
+// A mesh in which some pairs go up the pillow for a step.
+pub fn sheared() -> Ground {
+  sketch("2,4", ["a 0,0 1,-1 -1,3", "b 1,3 2,2 0,6", "c 0,2 1,1 -1,5", "d 1,1 2,0 0,4"])
+}
 
 pub fn in_rows(ground: Ground) -> Ground { Ground { ..ground, order: :rows } }
 

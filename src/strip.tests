@@ -6,8 +6,7 @@ import ./tracing
 fn at(x: Int, y: Int) -> Point { Point { x, y } }
 
 test "a narrow strip of torchon turns at both edges, and is worked in diagonal rows" {
-  ground = samples.sketch("2,2", ["a 0,0 -1,1 1,1", "b 1,1 0,2 2,2"])
-  strip = Strip(Ground { ..ground, pairs: 4, repeats: 2 })
+  strip = Strip(Ground { ..samples.torchon(), pairs: 4, repeats: 2 })
   expect strip.order.map(step => strip.steps[step]) == [
     Step { place: at(0, 0), pair: 0, work: :stitch(0) },
     Step { place: at(-1, 1), pair: 0, work: :turn },
@@ -23,8 +22,7 @@ test "a narrow strip of torchon turns at both edges, and is worked in diagonal r
 }
 
 test "in rows, 40 pairs of torchon finish each row before the next" {
-  ground = samples.sketch("2,2", ["a 0,0 -1,1 1,1", "b 1,1 0,2 2,2"])
-  strip = Strip(Ground { ..ground, pairs: 40, repeats: 30, order: :rows })
+  strip = Strip(Ground { ..samples.torchon(), pairs: 40, repeats: 30, order: :rows })
   expect strip.order.map(step => (strip.steps[step].place.y, strip.steps[step].place.x)).is_sorted()
 }
 
@@ -109,9 +107,7 @@ test "each ground that comes with the program makes a strip of any size" {
 }
 
 test "a pair may go up the pillow for a step" {
-  sheared =
-    samples.sketch("2,4", ["a 0,0 1,-1 -1,3", "b 1,3 2,2 0,6", "c 0,2 1,1 -1,5", "d 1,1 2,0 0,4"])
-  ground = Ground { ..sheared, pairs: each(2..9), repeats: each(1, 2) }
+  ground = Ground { ..samples.sheared(), pairs: each(2..9), repeats: each(1, 2) }
   expect_follows_both_ways(ground, Strip(ground))
 }
 

@@ -1,26 +1,21 @@
 import random
+import ./ground { Ground }
 import ./moves
 import ./samples
 
-fn torchon(letters: Str, edge: Str, pairs: Int, repeats: Int) -> Strip {
-  Strip(samples.read("""
-    tile 2,2
-    pairs {pairs}
-    repeats {repeats}
-    edge {edge}
-    stitch a at 0,0 {letters} to -1,1 1,1
-    stitch b at 1,1 {letters} to 0,2 2,2
-    """))
+fn torchon_finish(letters: Str, edge: Str, pairs: Int, repeats: Int) -> List<Size> {
+  ground = samples.read(samples.torchon_file_with(letters, letters) + "edge {edge}")
+  follow(Strip(Ground { ..ground, pairs, repeats })).finish
 }
 
 test "in cloth stitch a pair travels whole along a diagonal, and turns back at the edge" {
-  expect follow(torchon("CTC", "TT", 4, 1)).finish == [2, 3, 6, 7, 0, 1, 4, 5]
-  expect follow(torchon("CTC", "TT", 4, 2)).finish == [6, 7, 4, 5, 2, 3, 0, 1]
-  expect follow(torchon("CTC", "TT", 4, 4)).finish == [0, 1, 2, 3, 4, 5, 6, 7]
+  expect torchon_finish("CTC", "TT", 4, 1) == [2, 3, 6, 7, 0, 1, 4, 5]
+  expect torchon_finish("CTC", "TT", 4, 2) == [6, 7, 4, 5, 2, 3, 0, 1]
+  expect torchon_finish("CTC", "TT", 4, 4) == [0, 1, 2, 3, 4, 5, 6, 7]
 }
 
 test "a turn twists only its own pair" {
-  expect follow(torchon("p", "T", 3, 1)).finish == [1, 0, 2, 3, 5, 4]
+  expect torchon_finish("p", "T", 3, 1) == [1, 0, 2, 3, 5, 4]
 }
 
 // Passes pairs from pin to pin along the lanes, with no pillow and no working order: a step is

@@ -1,19 +1,13 @@
 import ./samples
 import ./tracing
 
-fn torchon(letters: Str) -> Ground {
-  samples.read(
-    "tile 2,2\nstitch a at 0,0 {letters} to -1,1 1,1\nstitch b at 1,1 {letters} to 0,2 2,2"
-  )
-}
-
 fn laid(ground: Ground) -> List<List<Pass>> {
   strip = Strip(ground)
   lay_threads(ground, strip, tracing.follow(strip))
 }
 
 test "a cross goes left over right, and a twist right over left" {
-  threads = laid(Ground { ..torchon("CT"), pairs: 2, repeats: 1, edge: [:pin] })
+  threads = laid(Ground { ..samples.torchon("CT"), pairs: 2, repeats: 1, edge: [:pin] })
   expect threads.map(passes => passes.map(pass => pass.level)) == [
     [Level.end, :under, :end],
     [Level.end, :over, :under, :end],
@@ -23,6 +17,6 @@ test "a cross goes left over right, and a twist right over left" {
 }
 
 test "a half stitch crosses at its pin" {
-  threads = laid(Ground { ..torchon("CT"), pairs: 4, repeats: 2 })
+  threads = laid(Ground { ..samples.torchon("CT"), pairs: 4, repeats: 2 })
   expect (threads[5][1].at - vec2(10.0, 0.0)).length() < 0.001
 }
