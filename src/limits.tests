@@ -1,6 +1,6 @@
 // The limits on a strip's size, in the order that the command applies them.
-import server/scenarios { CommandResult, main_host, run_command, write_file }
-import ./occupants { snapshot }
+import server/scenarios { CommandResult, main_host, read_file, run_command, write_file }
+import ./occupants { pages_path, snapshot }
 import ./running { small_strip, with_tool }
 import ./samples { rose_file, torchon_file, torchon_file_with }
 
@@ -136,5 +136,31 @@ test "more than 200 pages are refused" with scenarios {
     expect run_command("long out --pairs 2 --length 60000 --paper a4")
       == CommandResult { exit_code: 1, stderr }
     expect not main_host().edit_disk(disk => disk.is_folder("out"))
+  })
+}
+
+test "rows aren't refused where the diagonal order takes 111 pages" with scenarios {
+  repeat: List<Text> = List.filled_by(6, i => "{2 * i + 1}-{2 * i + 2}".pad_end(7) + "CTpCT  a")
+    + ["1      TTp    left turn"]
+    + List.filled_by(5, i => "{2 * i + 2}-{2 * i + 3}".pad_end(7) + "CTpCT  b")
+    + ["12     TTp    right turn"]
+  ends = [12, 11, 15, 16, 8, 7, 19, 20, 4, 3, 23, 24, 1, 2, 22, 21, 5, 6, 18, 17, 9, 10, 14, 13]
+  var stdout = "Tall\n12 pairs, 9 repeats, 99 stitches, 18 turns\n\nPin  Pairs  Moves  Stitch\n"
+  for done in 0..117 {
+    stdout.add("{done + 1}".pad_start(3) + "  {repeat[done % 13]}\n")
+  }
+
+  stdout.add("\nThread  Ends at  Color\n")
+  for thread, end in ends {
+    stdout.add("{thread + 1}".pad_start(6) + "{end}".pad_start(9) + "  red\n")
+  }
+
+  with_tool(() => {
+    write_file(
+      "tall",
+      torchon_file.replace("Torchon ground", "Tall") + "grid 14.2,1500\ncolors red",
+    )
+    expect run_command("tall out --repeats 9 --paper a4 --order rows") == CommandResult { stdout }
+    expect read_file(pages_path)?.contains(">Page 111 of 111<") == true
   })
 }

@@ -8,7 +8,7 @@ import ./occupants {
 }
 import ./pages { Paper }
 import ./running { small_strip, with_tool }
-import ./samples { rose_file, torchon_file }
+import ./samples { rose_file, torchon_file, torchon_file_with }
 import ./strip { Strip }
 
 // Saves that succeed.
@@ -160,6 +160,65 @@ test "a ground with the pages' name is neither overwritten nor removed" with sce
 
     set_mode("out/pin-pages.html", 0o444)
     expect run_command("{pages_path} out {small_strip}").exit_code == 0
+  })
+}
+
+test "a ground with the pages' name is only safe from the runs that read it" with scenarios {
+  kept = torchon_file.replace("Torchon ground", "Kept") + "colors teal"
+  kept_sheet = """
+    Kept
+    3 pairs, 1 repeat, 2 stitches, 2 turns
+
+    Pin  Pairs  Moves  Stitch
+      1  1-2    CTpCT  a
+      2  1      TTp    left turn
+      3  3      TTp    right turn
+      4  2-3    CTpCT  b
+
+    Thread  Ends at  Color
+         1        5  teal
+         2        6  teal
+         3        2  teal
+         4        1  teal
+         5        4  teal
+         6        3  teal
+
+    """
+  other = torchon_file_with("CTC", "CTC").replace("Torchon ground", "Other")
+  other_sheet = """
+    Other
+    3 pairs, 1 repeat, 2 stitches, 2 turns
+
+    Pin  Pairs  Moves  Stitch
+      1  1-2    CTCp   a
+      2  1      TTp    left turn
+      3  3      TTp    right turn
+      4  2-3    CTCp   b
+
+    Thread  Ends at  Color
+         1        5  red
+         2        6  red
+         3        1  gold
+         4        2  gold
+         5        3  red
+         6        4  red
+
+    """
+  with_tool(() => {
+    write_file(pages_path, kept)
+    write_file("other", "{other}colors red red gold gold")
+    from_pages = "{pages_path} out {small_strip}"
+    expect run_command(from_pages) == CommandResult { stdout: kept_sheet }
+    expect read_file(pages_path) == kept
+
+    before = snapshot()
+    stderr = "lace: saving pin-pages.html would overwrite the ground\n"
+    expect run_command("{from_pages} --paper a4") == CommandResult { exit_code: 2, stderr }
+    expect snapshot() == before
+
+    expect run_command("other out {small_strip}") == CommandResult { stdout: other_sheet }
+    missing = "lace: \"{pages_path}\": no such file or folder\n"
+    expect run_command(from_pages) == CommandResult { exit_code: 2, stderr: missing }
   })
 }
 

@@ -35,6 +35,61 @@ test "prints the working order, and where each thread ends" with scenarios {
   })
 }
 
+test "a file from Windows with only a tile and stitches gets the defaults" with scenarios {
+  lines = [
+    "\u{feff}# No name, colors or edge.",
+    "",
+    "tile 2,2",
+    "\tstitch a at 0,0 clPc to 1,1 -1,1",
+    "stitch b at 1,1 ctr to 2,2 0,2",
+    "",
+  ]
+  stdout = """
+    Lace ground
+    10 pairs, 1 repeat, 9 stitches, 2 turns
+
+    Pin  Pairs  Moves  Stitch
+      1  1-2    CLpC   a
+      2  1      TTp    left turn
+      3  3-4    CLpC   a
+      4  2-3    CTRp   b
+      5  5-6    CLpC   a
+      6  4-5    CTRp   b
+      7  7-8    CLpC   a
+      8  6-7    CTRp   b
+      9  9-10   CLpC   a
+     10  8-9    CTRp   b
+     11  10     TTp    right turn
+
+    Thread  Ends at  Color
+         1        4  ivory
+         2        2  ivory
+         3        1  red
+         4        5  red
+         5        8  gold
+         6        6  gold
+         7        3  teal
+         8        9  teal
+         9       12  pink
+        10       10  pink
+        11        7  blue
+        12       13  blue
+        13       16  orange
+        14       14  orange
+        15       11  green
+        16       17  green
+        17       19  purple
+        18       18  purple
+        19       15  ivory
+        20       20  ivory
+
+    """
+  with_tool(() => {
+    write_file("g.lace", lines.join("\r\n"))
+    expect run_command("g.lace out --pairs 10 --repeats 1") == CommandResult { stdout }
+  })
+}
+
 test "dark threads keep their own colors" with scenarios {
   stdout = """
     Cloth and twist
@@ -503,5 +558,57 @@ test "a piece made to measure can be worked in rows" with scenarios {
       picture = read_file("out/{name}") else panic("there's no {name}")
       expect reading.between(picture, "<circle cx='10' cy='0'", "</text>").ends_with(">2")
     }
+  })
+}
+
+test "rows follow pairs that go up the pillow" with scenarios {
+  text = """
+    name Slant
+    tile 1,2
+    edge TpTT
+    colors red ivory gold
+    stitch out at 0,0 CTC to 0,1 1,-2
+    stitch back at 0,1 CT to -1,3 0,2
+    """
+  stdout = """
+    Slant
+    4 pairs, 2 repeats, 12 stitches, 8 turns
+
+    Pin  Pairs  Moves  Stitch
+      1  1      TpTT   left turn
+      2  1      TpTT   left turn
+      3  1-2    CTCp   out
+      4  2-3    CTCp   out
+      5  3-4    CTCp   out
+      6  4      TpTT   right turn
+      7  4      TpTT   right turn
+      8  3-4    CTp    back
+      9  2-3    CTp    back
+     10  1-2    CTp    back
+     11  1      TpTT   left turn
+     12  1      TpTT   left turn
+     13  1-2    CTCp   out
+     14  2-3    CTCp   out
+     15  3-4    CTCp   out
+     16  4      TpTT   right turn
+     17  4      TpTT   right turn
+     18  3-4    CTp    back
+     19  2-3    CTp    back
+     20  1-2    CTp    back
+
+    Thread  Ends at  Color
+         1        1  red
+         2        5  ivory
+         3        7  gold
+         4        4  red
+         5        2  ivory
+         6        6  gold
+         7        3  red
+         8        8  ivory
+
+    """
+  with_tool(() => {
+    write_file("g.lace", text)
+    expect run_command("g.lace out --pairs 4 --repeats 2 --order rows") == CommandResult { stdout }
   })
 }
