@@ -76,8 +76,8 @@ data Stroke { thread: Int, width: F64, points: List<Spot>, bounds: Area }
 // outlines, which take their width from their group.
 fn strokes_in(svg: Str, sheet: Sheet) -> List<Stroke> {
   var strokes = List<Stroke>()
-  for tag in svg.split('<') {
-    if not tag.starts_with("path") or not tag.contains(" stroke-width='") { continue }
+  for tag in reading.paths(svg) {
+    if not tag.contains(" stroke-width='") { continue }
     color = attribute(tag, "stroke")
     thread = sheet.threads.find_where(row => row.color == color) else panic("no thread is {color}")
     path = attribute(tag, "d")

@@ -1,110 +1,95 @@
 import ./ground { Spacing }
 import ./moves { Move }
-import ./pattern { Print, marks_in, printed_dot, printed_number, words_in }
-import ./reading { attribute, between, measure }
+import ./reading { KeyLine, Lace, Print, attribute }
 import ./samples { torchon_file }
 
-fn sections_of(ground: Ground, paper: Paper) -> List<Text> {
-  parts = draw(ground, Strip(ground), paper).split_text("<section>").map(part => "{part}")
-  copy parts[1..]
+fn printed(ground: Ground, paper: Paper) -> List<reading.Page> {
+  reading.read_pages(draw(ground, Strip(ground), paper))
 }
 
-fn key_lines(section: Str) -> List<Text> {
-  start = "<g class='key' font-size='2.5'>\n"
-  if not section.contains(start) { return [] }
-  between(section, start, "</g>").lines().map(line => "{line}")
-}
-
-// A line's words start at their x, and its dot is in the 3.1 mm before them.
-fn key_area(line: Str) -> Area {
-  print = printed_number(line, 2.5)
-  Area {
-    low: print.at - vec2(3.1, print.half.y),
-    high: print.at + vec2(2.0 * print.half.x, print.half.y),
-  }
-}
-
-// A page of the pattern, as it's read back, in the pattern's coordinates.
-data Part { row: Int, column: Int, shown: Area, marks: List<Spot>, key: List<Area>, svg: Text }
-
-fn read_part(section: Str) -> Part {
-  svg = " x=" + between(section, "<svg x=", "</svg>")
-  view = attribute(svg, "viewBox").words().map(word => reading.length(word))
-  (low, size) = (vec2(view[0], view[1]), vec2(view[2], view[3]))
-  corner = vec2(measure(svg, "x"), measure(svg, "y"))
-
-  // It's at life size, and all of it is on the page.
-  expect size == vec2(measure(svg, "width"), measure(svg, "height"))
-  expect attribute(section, "viewBox")
-    == "0 0 {attribute(section, "width")} {attribute(section, "height")}".replace("mm", "")
-  expect reading.is_on_page(section, corner) and reading.is_on_page(section, corner + size)
-
-  marks = section.lines()
-    .filter(line => line.contains("class='join'"))
-    .map(line => reading.point(between(line, " d='M", "m")))
-  for at in marks {
-    diamond = Area.at(at).grown(1.85)
-    expect reading.is_on_page(section, diamond.low) and reading.is_on_page(section, diamond.high)
-    expect not diamond.touches(Area { low: corner, high: corner + size })
-  }
-
-  Part {
-    row: reading.whole(between(section, ">Row ", ",")),
-    column: reading.whole(between(section, ", column ", "<")),
-    shown: Area { low, high: low + size },
-    marks: marks.map(at => at - corner + low),
-    key: key_lines(section)
-      .map(line => key_area(line))
-      .map(area => Area { low: area.low - corner + low, high: area.high - corner + low }),
-    svg,
-  }
+fn pattern_of(ground: Ground) -> reading.Pattern {
+  reading.read_pattern(pattern.draw(ground, Strip(ground)))
 }
 
 fn area_of(print: Print) -> Area {
   Area { low: print.at - print.half, high: print.at + print.half }
 }
 
-fn Part.holds(self, area: Area) -> Bool { @shown.joined(area) == @shown }
-
-// The lines of SVG for the pairs' numbers and the pins.
-fn numbered_in(svg: Str) -> List<Text> {
-  pairs = between(svg, "<g fill='#1565c0' font-weight='bold'>\n", "</g>")
-  (pairs + between(svg, "<g fill='#4a5563'>\n", "</g>")).lines().map(line => "{line}")
+// A line's words start at their x, and its dot is in the 3.1 mm before them.
+fn key_area(line: KeyLine) -> Area {
+  print = line.label.print()
+  Area {
+    low: print.at - vec2(3.1, print.half.y),
+    high: print.at + vec2(2.0 * print.half.x, print.half.y),
+  }
 }
 
-// The straight pieces of the pairs' lines and their arrowheads.
-fn strokes_in(svg: Str) -> List<(Text, Text)> {
-  between(svg, "stroke-linejoin='round'>\n", "</g>").lines().flat_map(line => {
-    path = between(line, "d='M", "'")
-    path.split('M').list().flat_map(run => {
-      points = run.words().list()
-      List.filled_by(points.size - 1, i => ("{points[i]}", "{points[i + 1]}"))
+// A page of the pattern, in the pattern's coordinates.
+data Part { row: Int, column: Int, shown: Area, marks: List<Spot>, key: List<Area>, lace: Lace }
+
+// Returns none for one of the key's own pages.
+fn part_on(page: reading.Page) -> Part? {
+  window = try page.window
+  (svg, corner, size, low) = (page.svg, window.corner, window.size, window.view.corner)
+
+  // It's at life size, and all of it is on the page.
+  expect window.view.size == size
+  expect attribute(svg, "viewBox")
+    == "0 0 {attribute(svg, "width")} {attribute(svg, "height")}".replace("mm", "")
+  expect reading.is_on_page(svg, corner) and reading.is_on_page(svg, corner + size)
+
+  for at in window.marks {
+    diamond = Area.at(at).grown(1.85)
+    expect reading.is_on_page(svg, diamond.low) and reading.is_on_page(svg, diamond.high)
+    expect not diamond.touches(Area { low: corner, high: corner + size })
+  }
+
+  Part {
+    row: window.row,
+    column: window.column,
+    shown: Area { low, high: low + size },
+    marks: window.marks.map(at => at - corner + low),
+    key: page.key
+      .map(line => key_area(line))
+      .map(area => Area { low: area.low - corner + low, high: area.high - corner + low }),
+    lace: window.lace,
+  }
+}
+
+fn Part.holds(self, area: Area) -> Bool { @shown.joined(area) == @shown }
+
+// The pairs' numbers, and then the pins'.
+fn numbers_in(lace: Lace) -> List<reading.Label> { lace.pairs + lace.pins.map(pin => pin.number) }
+
+// A straight piece of a pair's line, or of an arrowhead. Its `ends` are text, to go in a set.
+data Stroke { ends: Text, span: Area }
+
+fn strokes_in(lace: Lace) -> List<Stroke> {
+  lace.lines.flat_map(line => [line.way] + line.arrows).flat_map(run => {
+    List.filled_by(run.size - 1, i => Stroke {
+      ends: "{run[i].x},{run[i].y} {run[i + 1].x},{run[i + 1].y}",
+      span: Area.at(run[i]).joined(Area.at(run[i + 1])),
     })
   })
 }
 
 // Each page has to show all that pins.svg has in its window, and nothing that pins.svg hasn't.
-fn expect_same_as_pattern(parts: [Part], svg: Str) {
-  heading = svg.lines().first_where(line => line.contains("text-anchor")) else panic("no numbers")
-  (numbered, strokes) = (numbered_in(svg), strokes_in(svg))
-  areas = numbered.map(line => {
-    area = area_of(printed_number(line, measure(heading, "font-size")))
-    if line.starts_with("<circle") { area.joined(area_of(printed_dot(line))) } else { area }
-  })
-
-  spans =
-    strokes.map(((from, to)) => Area.at(reading.point(from)).joined(Area.at(reading.point(to))))
+fn expect_same_as_pattern(parts: [Part], lace: Lace) {
+  numbered = numbers_in(lace).map(one => one.svg)
+  areas = lace.pairs.map(pair => area_of(pair.print()))
+    + lace.pins.map(pin => area_of(pin.number.print()).joined(area_of(pin.dot.print)))
+  strokes = strokes_in(lace)
+  (ends, spans) = (strokes.map(stroke => stroke.ends), strokes.map(stroke => stroke.span))
   for part in parts {
-    (its_numbered, its_strokes) = (Set.of(numbered_in(part.svg)), Set.of(strokes_in(part.svg)))
-    expect part.svg.contains(heading)
-    expect Set.of(numbered).has_all(its_numbered) and Set.of(strokes).has_all(its_strokes)
+    its_numbered = Set.of(numbers_in(part.lace).map(one => one.svg))
+    its_ends = Set.of(strokes_in(part.lace).map(stroke => stroke.ends))
+    expect part.lace.style == lace.style
+    expect Set.of(numbered).has_all(its_numbered) and Set.of(ends).has_all(its_ends)
     for i, area in areas {
       expect not area.touches(part.shown) or its_numbered.has(numbered[i])
     }
 
-    for i, span in spans {
-      expect not span.touches(part.shown) or its_strokes.has(strokes[i])
-    }
+    for i, span in spans { expect not span.touches(part.shown) or its_ends.has(ends[i]) }
   }
 
   // The key is clear of the lace, and of the other pages.
@@ -133,20 +118,19 @@ fn expect_joins(parts: [Part]) {
 }
 
 // The look and the words of each kind, with its broken lines joined up.
-fn key_in(sections: [Text]) -> List<(Text, Text)> {
+fn key_in(pages: [reading.Page]) -> List<(Text, Text)> {
   var kinds = List<(Text, Text)>()
-  for section in sections {
-    lines = key_lines(section)
-    areas = lines.map(line => key_area(line))
-    expect not (lines.is_empty() and section.contains(">Key<"))
-    for i, line in lines {
-      expect reading.is_on_page(section, areas[i].low)
-        and reading.is_on_page(section, areas[i].high)
+  for page in pages {
+    areas = page.key.map(line => key_area(line))
+    expect not (page.key.is_empty() and page.window is none)
+    for i, line in page.key {
+      expect reading.is_on_page(page.svg, areas[i].low)
+        and reading.is_on_page(page.svg, areas[i].high)
       expect not areas[..i].any(other => other.touches(areas[i]))
-      if marks_in(line) is [mark] {
-        kinds.push((mark.look, mark.words))
+      if line.dot is some(dot) {
+        kinds.push((dot.look(), line.label.words))
       } else {
-        kinds[kinds.size - 1].1.add(words_in(line))
+        kinds[kinds.size - 1].1.add(line.label.words)
       }
     }
   }
@@ -155,20 +139,19 @@ fn key_in(sections: [Text]) -> List<(Text, Text)> {
 }
 
 fn expect_printable(ground: Ground, paper: Paper) {
-  sections = sections_of(ground, paper)
-  for index, section in sections {
-    expect section.contains(">{ground.name}<")
-    expect section.contains(">Page {index + 1} of {sections.size}<")
-    expect section.contains("m0,-1v2m0,-1h20m0,-1v2") and section.contains(">20 mm<")
+  pages = printed(ground, paper)
+  for index, page in pages {
+    expect page.title.words == ground.name
+    expect page.svg.contains(">Page {index + 1} of {pages.size}<")
+    expect page.ruler.shape == "m0,-1v2m0,-1h20m0,-1v2" and page.ruler.words == "20 mm"
   }
 
-  svg = pattern.draw(ground, Strip(ground))
-  parts =
-    sections.filter(section => not section.contains(">Key<")).map(section => read_part(section))
+  whole = pattern_of(ground)
+  parts = pages.filter_map(page => part_on(page))
   expect_joins(parts)
-  expect_same_as_pattern(parts, svg)
-  expect key_in(sections[parts.size - 1..])
-    == marks_in(between(svg, "<g font-size='2.5'>", "</g>")).map(mark => (mark.look, mark.words))
+  expect_same_as_pattern(parts, whole.lace)
+  expect key_in(pages[parts.size - 1..])
+    == whole.key.map(meaning => (meaning.dot.look(), meaning.label.words))
 }
 
 test "the pages of each sample join into its pattern" {
@@ -199,7 +182,7 @@ test "a number that's wider than the usual overlap is whole on some page" {
 }
 
 fn torchon_pages(length: Int, paper: Paper) -> Int {
-  sections_of(samples.torchon().made_to(length), paper).size
+  printed(samples.torchon().made_to(length), paper).size
 }
 
 test torchon_pages {
@@ -217,32 +200,31 @@ test "a long key, or a long line of it, runs on to more pages" {
 test "a long line of the key only widens its own column" {
   var ground = Ground { ..samples.sampler(381), grid: Spacing { across: 5.0, down: 0.5 } }
   ground.stitches[0].moves = List.filled(80, Move.cross) + [Move.pin]
-  expect sections_of(ground, :a4).count(section => section.contains(">Key<")) == 2
+  expect printed(ground, :a4).count(page => page.window is none) == 2
 }
 
 test "the key has its own page only if the lace fills the last" {
   (pairs, repeats, pages) = each((12, 25, 1), (34, 8, 1), (34, 25, 2))
   ground = Ground { ..samples.torchon(), pairs, repeats }
-  expect sections_of(ground, :a4).size == pages
+  expect printed(ground, :a4).size == pages
   expect_printable(ground, :a4)
 }
 
 test "the key's pages count toward the most" {
   var tall = Ground { ..samples.read("{torchon_file}grid 50"), pairs: 2 }.made_to(49_500)
   tall.stitches[0].moves = List.filled(2000, Move.cross) + [Move.pin]
-  expect sections_of(tall, :a4) fails TooManyPages {}
+  expect printed(tall, :a4) fails TooManyPages {}
 }
 
 test "200 pages are the most" {
   tall = Ground { ..samples.read("{torchon_file}grid 50"), pairs: 2 }
-  expect sections_of(tall.made_to(49_500), :a4).size == 200
-  expect sections_of(tall.made_to(49_700), :a4) fails TooManyPages {}
+  expect printed(tall.made_to(49_500), :a4).size == 200
+  expect printed(tall.made_to(49_700), :a4) fails TooManyPages {}
 }
 
 // Each pin's place and number.
-fn pins_in(svg: Str) -> List<Text> {
-  marks_in(between(svg, "<g fill='#4a5563'>", "</g>"))
-    .map(pin => "{coordinates(pin.at)} {pin.words}")
+fn pins_in(lace: Lace) -> List<Text> {
+  lace.pins.map(pin => "{pin.at().x},{pin.at().y} {pin.number.words}")
 }
 
 // Only in rows does the left edge reach pin 100, and a second column of pages would make 222.
@@ -250,21 +232,20 @@ test "longer numbers in rows don't take a pattern past the most pages" {
   (across, font_size) = each((14.15, 2.0), (14.2, 1.8), (14.23, 1.8), (14.29, 1.62))
   diagonal = Ground { ..samples.read("{torchon_file}grid {across},1500"), repeats: 9 }
   level = samples.in_rows(diagonal)
-  parts = sections_of(level, :a4).map(section => read_part(section))
-  expect sections_of(diagonal, :a4).size == 111 and parts.size == 111
+  parts = printed(level, :a4).map(page => part_on(page) else panic("the key has its own page"))
+  expect printed(diagonal, :a4).size == 111 and parts.size == 111
   expect_joins(parts)
-  expect Set.of(parts.flat_map(part => pins_in(part.svg)))
-    == Set.of(pins_in(pattern.draw(level, Strip(level))))
+  expect Set.of(parts.flat_map(part => pins_in(part.lace)))
+    == Set.of(pins_in(pattern_of(level).lace))
 
-  expect measure(parts[0].svg, "font-size") == font_size
-  for line in parts.flat_map(part => numbered_in(part.svg)) {
-    expect parts.any(part => part.holds(area_of(printed_number(line, font_size))))
+  for one in parts.flat_map(part => numbers_in(part.lace)) {
+    expect one.font_size == font_size and parts.any(part => part.holds(area_of(one.print())))
   }
 }
 
 test "a pattern with too many pages in both orders is refused in rows" {
   level = Ground { ..samples.read("{torchon_file}grid 14.31,1500"), repeats: 9, order: :rows }
-  expect sections_of(level, :a4) fails TooManyPages {}
+  expect printed(level, :a4) fails TooManyPages {}
 }
 
 test "a pattern with more pages than could be counted is refused" {
@@ -273,7 +254,7 @@ test "a pattern with more pages than could be counted is refused" {
     "b 500000,500000 0,1000000 1000000,1000000",
   ])
   vast = Ground { ..ground, grid: Spacing { across: 1e6, down: 1e6 } }
-  expect sections_of(vast, :a4) fails TooManyPages {}
+  expect printed(vast, :a4) fails TooManyPages {}
 }
 
 test "a name is whole on the page, and only smaller if it might not fit" {
@@ -285,8 +266,8 @@ test "a name is whole on the page, and only smaller if it might not fit" {
     ("e\u{301}".repeat(99), 0.69),
   )
   ground = Ground { ..samples.torchon(), name }
-  title = between(sections_of(ground, :a4)[0], "<g", "</g>")
-  expect words_in(title).replace("&#39;", "'") == name and measure(title, "font-size") == font_size
+  title = printed(ground, :a4)[0].title
+  expect title.words.replace("&#39;", "'") == name and title.font_size == font_size
 }
 
 test "a ground's name can't add markup" {

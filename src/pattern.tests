@@ -1,23 +1,24 @@
 import ./grid { Point }
 import ./ground { Spacing }
-import ./reading { attribute, between, measure }
+import ./reading { Pattern, attribute }
 import ./samples
 import ./tracing
+
+fn pattern_of(ground: Ground) -> Pattern { reading.read_pattern(draw(ground, Strip(ground))) }
 
 test "each pin is drawn once, at life size, with its number in the working order" {
   for sample in samples.all() {
     ground = Ground { ..sample, pairs: 5, repeats: 2, grid: Spacing { across: 3.0, down: 4.0 } }
     strip = Strip(ground)
     svg = draw(ground, strip)
-    (_, some(drawn)) = svg.cut_text("<g fill='#4a5563'>") else panic("there are no pins")
-    dots = drawn.lines().filter(line => line.starts_with("<circle"))
-    expect dots.size == strip.steps.size
-    for done, dot in dots {
+    pins = reading.read_pattern(svg).lace.pins
+    expect pins.size == strip.steps.size
+    for done, pin in pins {
       step = strip.steps[strip.order[done]]
-      expect attribute(dot, "cx") == "{3 * step.place.x}"
-        and attribute(dot, "cy") == "{4 * step.place.y}"
-      expect dot.ends_with(">{done + 1}</text>")
-      expect (attribute(dot, "fill") == "#ffffff") == (step.work == :turn)
+      expect attribute(pin.number.svg, "cx") == "{3 * step.place.x}"
+        and attribute(pin.number.svg, "cy") == "{4 * step.place.y}"
+      expect pin.number.words == "{done + 1}"
+      expect (pin.dot.fill == "#ffffff") == (step.work == :turn)
     }
 
     view = attribute(svg, "viewBox").words().list()
@@ -56,48 +57,35 @@ test "stitches that are worked differently have different inks" {
 test "longer numbers are written smaller" {
   ground = samples.sketch("1,2", ["a 0,0 0,1 1,0", "b 0,1 -1,1 0,2"])
   long = Ground { ..ground, repeats: 40 }
-  expect draw(ground, Strip(ground)).contains("font-size='1.5' text-anchor")
-  expect draw(long, Strip(long)).contains("font-size='1.125' text-anchor")
+  expect pattern_of(ground).lace.pins[0].number.font_size == 1.5
+  expect pattern_of(long).lace.pins[0].number.font_size == 1.125
 }
-
-// A line of the SVG that has a dot and some words: a pin and its number, or a line of the key.
-pub data Marked { at: Spot, look: Text, words: Text, words_at: Spot }
-
-pub fn marks_in(svg: Str) -> List<Marked> {
-  svg.lines().filter(line => line.starts_with("<circle")).map(line => Marked {
-    at: vec2(measure(line, "cx"), measure(line, "cy")),
-    look: "{attribute(line, "fill")} in {attribute(line, "stroke")}",
-    words: words_in(line),
-    words_at: vec2(measure(line, "x"), measure(line, "y")),
-  })
-}
-
-pub fn words_in(line: Str) -> Text { between(line, "em'>", "</text>") }
 
 // Works from the pattern alone, by its numbers, its key and its lines, and expects to do just what
 // the sheet says. With more than six kinds of stitch, it can't see colors.
-fn expect_same_as_sheet(ground: Ground) {
+fn expect_same_work_as_sheet(ground: Ground) {
   strip = Strip(ground)
   printed = reading.read_sheet(samples.sheet_of(ground, strip, tracing.follow(strip)))
-  svg = draw(ground, strip)
+  Pattern { lace, key, svg, .. } = reading.read_pattern(draw(ground, strip))
   expect svg.contains(">{printed.summary}</text>")
 
-  key = marks_in(between(svg, "<g font-size='2.5'>", "</g>"))
-  pins = marks_in(between(svg, "<g fill='#4a5563'>", "</g>"))
+  pins = lace.pins
   expect pins.size == printed.rows.size
   kinds = Set.of(printed.rows.filter(row => row.pairs.size == 2).map(row => row.moves)).size
   for done, row in printed.rows {
     (pin, is_turn) = (pins[done], row.pairs.size == 1)
-    letters = letters_in(pin.words)
-    expect pin.words == "{done + 1}{letters}" and (letters != "") == (kinds > 6 and not is_turn)
+    letters = pin.letters()
+    expect pin.number.words == "{done + 1}{letters}"
+      and (letters != "") == (kinds > 6 and not is_turn)
 
-    meanings = key.filter(mark => {
-      if kinds <= 6 { return mark.look == pin.look }
-      if letters == "" { not mark.words.has(':') } else { mark.words.cut(':').0 == letters }
+    meanings = key.filter(meaning => {
+      if kinds <= 6 { return meaning.dot.look() == pin.dot.look() }
+      words = meaning.label.words
+      if letters == "" { not words.has(':') } else { words.cut(':').0 == letters }
     })
 
-    expect meanings.size == 1 and meanings[0].look == pin.look
-    expect meanings[0].words
+    expect meanings.size == 1 and meanings[0].dot.look() == pin.dot.look()
+    expect meanings[0].label.words
       == if is_turn {
         "{row.moves} (turn)"
       } else if kinds > 6 {
@@ -108,47 +96,43 @@ fn expect_same_as_sheet(ground: Ground) {
   }
 
   expect key.size == kinds + 1
-  expect key.all(mark => pins.any(pin => pin.look == mark.look))
-  expect (key + pins).all(
-    mark => reading.is_on_page(svg, mark.at) and reading.is_on_page(svg, mark.words_at)
-  )
+  expect key.all(meaning => pins.any(pin => pin.dot.look() == meaning.dot.look()))
+  spots = key.flat_map(meaning => [meaning.dot.print.at, meaning.label.at])
+    + pins.flat_map(pin => [pin.at(), pin.number.at])
+  expect spots.all(at => reading.is_on_page(svg, at))
 
-  lines = between(svg, "stroke-linejoin='round'>\n", "</g>").lines()
-  labels = between(svg, "font-weight='bold'>\n", "</g>").lines()
-  expect lines.size == ground.pairs and labels.size == ground.pairs
-  for index, line in lines {
-    spots = between(line, "d='M", "'").cut('M').0.words().map(word => reading.point(word))
+  expect lace.lines.size == ground.pairs and lace.pairs.size == ground.pairs
+  for index, line in lace.lines {
     worked = range_of(pins.size).filter(done => printed.rows[done].pairs.has(index + 1))
-    expect spots[1..spots.size - 1] == worked.map(done => pins[done].at)
+    expect line.way[1..line.way.size - 1] == worked.map(done => pins[done].at())
 
     // A pair's number stands just above the start of its line.
-    expect words_in(labels[index]) == "{index + 1}"
-    expect measure(labels[index], "x") == spots[0].x
-    expect 0.0 < spots[0].y - measure(labels[index], "y") < 2.0
+    (pair, start) = (lace.pairs[index], line.way[0])
+    expect pair.words == "{index + 1}"
+    expect pair.at.x == start.x and 0.0 < start.y - pair.at.y < 2.0
   }
 }
 
 fn range_of(count: Size) -> List<Size> { List.filled_by(count, i => i) }
 
 test "the pattern's numbers, key and lines give the same work as the sheet" {
-  for sample in samples.all() { expect_same_as_sheet(sample) }
+  for sample in samples.all() { expect_same_work_as_sheet(sample) }
 }
 
 type Width = Int where 2 <= it <= 7
 
 test "the pattern agrees with the sheet whatever the moves are" (seed: u64, pairs: Width) {
-  expect_same_as_sheet(Ground { ..samples.reworked(seed), pairs, repeats: 2 })
+  expect_same_work_as_sheet(Ground { ..samples.reworked(seed), pairs, repeats: 2 })
 }
 
 test "22 kinds of stitch can be told apart without their inks" {
-  ground = samples.sampler(22)
-  pins = marks_in(between(draw(ground, Strip(ground)), "<g fill='#4a5563'>", "</g>"))
-  found = pins.map(pin => letters_in(pin.words)).filter(letters => letters != "")
+  pins = pattern_of(samples.sampler(22)).lace.pins
+  found = pins.map(pin => pin.letters()).filter(letters => letters != "")
   expect found.sorted().join(" ") == "A AA AB AD B D E F G H J K M N Q S U V W X Y Z"
 }
 
 test "the pattern agrees with the sheet however many kinds of stitch it has" {
-  expect_same_as_sheet(samples.sampler(each(1, 6, 7, 19, 20, 22, 368, 381)))
+  expect_same_work_as_sheet(samples.sampler(each(1, 6, 7, 19, 20, 22, 368, 381)))
 }
 
 test "the letters run in order, as far as a strip could need them" {
@@ -167,72 +151,27 @@ test "stitches with the same moves are one kind, and the turn is none" {
   var ground = samples.sampler(8)
   ground.stitches[6].moves = ground.edge
   ground.stitches[7].moves = ground.edge
-  expect_same_as_sheet(ground)
+  expect_same_work_as_sheet(ground)
 
   ground.stitches[5].moves = ground.edge
-  expect_same_as_sheet(ground)
+  expect_same_work_as_sheet(ground)
 }
 
 test "only the kinds that are in the strip count" {
   var ground = samples.rose()
   for index, other in samples.sampler(12).stitches { ground.stitches[index].moves = other.moves }
 
-  expect_same_as_sheet(Ground { ..ground, pairs: each(2..7) })
-}
-
-// What follows a pin's number.
-fn letters_in(words: Str) -> Text { words[words.bytes.count(byte => byte.is_digit())..] }
-
-// The paper that a dot or a number takes up, as its middle and half of its size.
-pub data Print { at: Spot, half: Spot }
-
-// In the usual sans-serif fonts, a digit is 0.56 of the font's size wide and 0.72 high. The tail of
-// a J or a Q hangs up to 0.2 lower.
-pub fn printed_number(line: Str, font_size: F64) -> Print {
-  words = words_in(line)
-  tail = if words.has('J') or words.has('Q') { 0.2 } else { 0.0 }
-  Print {
-    at: vec2(measure(line, "x"), measure(line, "y") + tail / 2.0 * font_size),
-    half: vec2(printed_width(words), 0.72 + tail) * (font_size / 2.0),
-  }
-}
-
-// From A to Z, in hundredths of the font's size: the wider of Helvetica's and DejaVu Sans's.
-const capital_widths: List<Int> = [
-  68, 69, 72, 77, 67, 61, 78, 75, 29, 50, 67, 56, 86, 75, 79, 67, 79, 72, 67, 61, 73, 68, 99, 69,
-  67, 69,
-]
-
-fn printed_width(words: Str) -> F64 {
-  hundredths = words.bytes.sum(byte => match byte {
-    'A'..='Z' => capital_widths[byte - 'A']
-    ':' | ' ' => 34
-    else => 56
-  })
-
-  F64(hundredths) / 100.0
-}
-
-pub fn printed_dot(line: Str) -> Print {
-  radius = measure(line, "r") + measure(line, "stroke-width") / 2.0
-  Print { at: vec2(measure(line, "cx"), measure(line, "cy")), half: vec2(radius, radius) }
+  expect_same_work_as_sheet(Ground { ..ground, pairs: each(2..7) })
 }
 
 // Each number has to be nearest to the pin or the pair that it names, and nothing may be printed
 // over anything else or off the page.
 fn expect_readable(ground: Ground) {
-  svg = draw(ground, Strip(ground))
-  heading = svg.lines().first_where(line => line.contains("text-anchor")) else panic("no numbers")
-  font_size = measure(heading, "font-size")
-  pins = between(svg, "<g fill='#4a5563'>\n", "</g>").lines()
-  dots = pins.map(line => printed_dot(line))
-  pin_numbers = pins.map(line => printed_number(line, font_size))
-  starts = between(svg, "stroke-linejoin='round'>\n", "</g>")
-    .lines()
-    .map(line => reading.point(between(line, "d='M", " ")))
-  pair_numbers = between(svg, "font-weight='bold'>\n", "</g>")
-    .lines()
-    .map(line => printed_number(line, font_size))
+  Pattern { lace, svg, .. } = pattern_of(ground)
+  dots = lace.pins.map(pin => pin.dot.print)
+  pin_numbers = lace.pins.map(pin => pin.number.print())
+  starts = lace.lines.map(line => line.way[0])
+  pair_numbers = lace.pairs.map(pair => pair.print())
   for (numbers, named) in [(pin_numbers, dots.map(dot => dot.at)), (pair_numbers, starts)] {
     for index, one in numbers {
       expect named.find_min_by(at => (at - one.at).length()) == index
@@ -291,14 +230,12 @@ test "the letters can be read wherever the pins are" (seed: u64) {
 }
 
 // The key, the pairs' lines, and each pin's place, look and letters.
-fn without_numbers(ground: Ground) -> (Text, List<Text>, List<Text>) {
-  svg = draw(ground, Strip(ground))
-  lines = between(svg, "stroke-linejoin='round'>\n", "</g>").lines()
-  pins = marks_in(between(svg, "<g fill='#4a5563'>", "</g>"))
+fn without_numbers(ground: Ground) -> (List<Text>, List<List<Spot>>, List<Text>) {
+  Pattern { lace, notes, .. } = pattern_of(ground)
   (
-    between(svg, "<g font-size='2.5'>", "</g>"),
-    lines.map(line => "{between(line, "d='M", "'").cut('M').0}"),
-    pins.map(pin => "{coordinates(pin.at)} {pin.look} {letters_in(pin.words)}").sorted(),
+    notes,
+    lace.lines.map(line => line.way),
+    lace.pins.map(pin => "{pin.at().x},{pin.at().y} {pin.dot.look()} {pin.letters()}").sorted(),
   )
 }
 
@@ -311,7 +248,7 @@ test "in rows the pattern has the sheet's new numbers, and is otherwise the same
   ground = if is_lettered { Ground { ..with_many_kinds(plain), repeats: 1 } } else { plain }
   level = samples.in_rows(ground)
   expect without_numbers(level) == without_numbers(ground)
-  expect_same_as_sheet(level)
+  expect_same_work_as_sheet(level)
   expect_readable(level)
 }
 
@@ -333,21 +270,21 @@ test "the page grows for a number that its letters make wider than the margin" {
 test "a long line of a lettered key stays on the page" {
   var ground = samples.sampler(7)
   ground.stitches[0].moves = List.filled(80, moves.Move.cross) + [moves.Move.pin]
-  svg = draw(ground, Strip(ground))
-  for mark in marks_in(between(svg, "<g font-size='2.5'>", "</g>")) {
-    expect reading.is_on_page(svg, mark.words_at + vec2(2.5 * printed_width(mark.words), 0.0))
+  Pattern { key, svg, .. } = pattern_of(ground)
+  for meaning in key {
+    width = 2.5 * reading.printed_width(meaning.label.words)
+    expect reading.is_on_page(svg, meaning.label.at + vec2(width, 0.0))
   }
 }
 
 test "the ruler is as long as it says, whatever the grid" {
   size = each(0.1, 5.0, 40.0)
   ground = Ground { ..samples.all()[0], grid: Spacing { across: size, down: size } }
-  svg = draw(ground, Strip(ground))
-  [line] = svg.lines().filter(line => line.ends_with(" mm</text>")) else panic("there's one ruler")
+  Pattern { ruler, svg, .. } = pattern_of(ground)
 
   // A tick, a level line, and another tick.
-  expect words_in(line) == "20 mm" and attribute(line, "d").cut('m').1 == "0,-1v2m0,-1h20m0,-1v2"
-  expect reading.is_on_page(svg, reading.point(between(line, "d='M", "m")) + vec2(20.0, 1.0))
+  expect ruler.words == "20 mm" and ruler.shape == "m0,-1v2m0,-1h20m0,-1v2"
+  expect reading.is_on_page(svg, ruler.start + vec2(20.0, 1.0))
   expect attribute(svg, "width") == "{attribute(svg, "viewBox").words().list()[2]}mm"
   expect not svg.contains("transform")
 }

@@ -34,9 +34,7 @@ test "two threads cross in the picture just as often as they do on the pillow" {
   strip = Strip(ground)
   traced = tracing.follow(strip)
   crossings = traced.crossings.flat_map(some_of => copy some_of)
-  drawn = draw(ground, strip, traced)
-    .lines()
-    .filter(line => line.starts_with("<g><title>Thread"))
+  drawn = reading.whole_threads(draw(ground, strip, traced))
     .map(line => looking.flattened(points_in(line), [
       0.02, 0.1, 0.2, 0.35, 0.5, 0.65, 0.8, 0.9, 0.98,
     ]))
@@ -56,8 +54,7 @@ test "each thread has its color, ends at its place, and is drawn again where it'
   strip = Strip(ground)
   traced = tracing.follow(strip)
   svg = draw(ground, strip, traced)
-  wholes = svg.lines().filter(line => line.starts_with("<g><title>Thread"))
-  bridges = svg.lines().filter(line => line.starts_with("<path"))
+  (wholes, bridges) = (reading.whole_threads(svg), reading.bridges(svg))
   for thread in 0..6 {
     stroke = "stroke='{["#f0493e", "#010203", "#ffcb3d"][thread % 3]}'"
     expect wholes[thread].contains(stroke) and bridges[thread].contains(stroke)
@@ -101,7 +98,7 @@ fn with_a_color_each(ground: Ground) -> Ground {
 
 // Each thread has to pass the same threads as on the sheet, in the same order, on the same side and
 // at the same level, and no others.
-fn expect_same_as_sheet(plain: Ground) {
+fn expect_same_crossings_as_sheet(plain: Ground) {
   ground = with_a_color_each(plain)
   strip = Strip(ground)
   traced = tracing.follow(strip)
@@ -128,7 +125,11 @@ fn expect_same_as_sheet(plain: Ground) {
 test "the preview shows each cross and twist of the sheet, over and under, and no other" {
   set_time_limit(120s)
   all = samples.all()
-  expect_same_as_sheet(Ground { ..all[each(0..all.size)], pairs: each(2, 5, 6), repeats: 2 })
+  expect_same_crossings_as_sheet(Ground {
+    ..all[each(0..all.size)],
+    pairs: each(2, 5, 6),
+    repeats: 2,
+  })
 }
 
 test "each line of color lies on a wider outline, which parts it from the threads beneath" {
@@ -136,7 +137,7 @@ test "each line of color lies on a wider outline, which parts it from the thread
   strip = Strip(ground)
   svg = draw(ground, strip, tracing.follow(strip))
   outline_width = reading.measure(svg, "stroke-width")
-  paths = svg.split('<').filter(tag => tag.starts_with("path"))
+  paths = reading.paths(svg)
   expect paths.size == 24
   for i in 0..paths.size by 2 {
     expect paths[i] == "path d='{reading.attribute(paths[i + 1], "d")}'/>"
@@ -173,7 +174,7 @@ fn paints_of(chosen: colors.Colors) -> List<Paint> {
   ground = Ground { ..samples.read(samples.cloth_file), pairs: 2, repeats: 1, colors: chosen }
   strip = Strip(ground)
   svg = draw(ground, strip, tracing.follow(strip))
-  paths = svg.split('<').filter(tag => tag.starts_with("path"))
+  paths = reading.paths(svg)
   expect paths.size == 16
   paths.chunks(2).map(strand => Paint {
     thread: reading.attribute(strand[1], "stroke"),
@@ -250,7 +251,7 @@ test "the grounds that come with the program need no diagram" {
 test "a crowded crossing only makes the threads thinner, where that's enough" {
   ground = rose_of("CTT")
   expect not is_diagram(ground)
-  expect_same_as_sheet(ground)
+  expect_same_crossings_as_sheet(ground)
 }
 
 // Left to settle, the first of these has 144 crossings that aren't worked.
@@ -258,7 +259,7 @@ test "threads that would settle across each other are still shown as they're wor
   set_time_limit(120s)
   ground = rose_of(each("CTCTCTCT", "CTTT"))
   expect not settles_cleanly(ground)
-  expect_same_as_sheet(ground)
+  expect_same_crossings_as_sheet(ground)
 }
 
 type Paper = square | finest | coarse | wide | tall
@@ -281,7 +282,7 @@ test "the preview agrees with the sheet whatever the moves and the grid are" (
   paper: Paper,
 ) {
   set_time_limit(120s)
-  expect_same_as_sheet(Ground {
+  expect_same_crossings_as_sheet(Ground {
     ..samples.reworked(seed),
     pairs,
     repeats: 1,
@@ -293,11 +294,11 @@ test "the preview agrees with the sheet whatever the moves and the grid are" (
 test "the preview agrees with the sheet wherever the pins are" {
   set_time_limit(120s)
   ground = samples.distorted(u64(each(0..200)))
-  expect_same_as_sheet(Ground { ..ground, pairs: 4, repeats: 1 })
+  expect_same_crossings_as_sheet(Ground { ..ground, pairs: 4, repeats: 1 })
 }
 
 test "a pair that swings wide of its pins stays on the page" {
-  expect_same_as_sheet(Ground {
+  expect_same_crossings_as_sheet(Ground {
     ..samples.reworked(0),
     pairs: 2,
     repeats: 1,
@@ -306,12 +307,12 @@ test "a pair that swings wide of its pins stays on the page" {
 }
 
 test "threads that are far finer than a thousandth of a millimeter stay on the page" {
-  expect_same_as_sheet(Ground { ..samples.distorted(68), pairs: 4, repeats: 1 })
+  expect_same_crossings_as_sheet(Ground { ..samples.distorted(68), pairs: 4, repeats: 1 })
 }
 
 test "threads that pass within a hair of each other don't cross" {
   set_time_limit(120s)
-  expect_same_as_sheet(Ground {
+  expect_same_crossings_as_sheet(Ground {
     ..samples.reworked(1000),
     pairs: 4,
     repeats: 1,
@@ -327,7 +328,7 @@ test "the preview agrees with the sheet where pairs go up the pillow" {
     stitch.moves = moves.parse(letters) else panic("bad moves")
   }
 
-  expect_same_as_sheet(Ground { ..sheared, pairs: each(2, 5), repeats: 1 })
+  expect_same_crossings_as_sheet(Ground { ..sheared, pairs: each(2, 5), repeats: 1 })
 }
 
 test "a cross in a tight bend shows its upper thread" {

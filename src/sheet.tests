@@ -1,6 +1,7 @@
 // What the command prints.
+import vectors { vec2 }
 import server/scenarios { CommandResult, read_file, run_command, write_file }
-import ./occupants { pages_name }
+import ./occupants { pages_path }
 import ./reading
 import ./running { small_strip, with_tool }
 import ./samples { cloth_file, half_stitch_file, honeycomb_file, torchon_file, torchon_file_with }
@@ -199,12 +200,11 @@ test "a sampler has letters in its pattern, and none on its sheet" with scenario
     expect run_command("sampler out --pairs 3 --repeats 1") == CommandResult { stdout }
 
     svg = read_file("out/pins.svg") else panic("there's no pattern")
-    words = svg.lines()
-      .filter(line => line.starts_with("<circle"))
-      .map(line => reading.between(line, "em'>", "</text>"))
-    expect words[..9].join(", ")
+    drawn = reading.read_pattern(svg)
+    expect drawn.key.map(meaning => meaning.label.words).join(", ")
       == "A: CTp, B: CTTp, D: CTpCT, E: CLpC, F: CTCp, G: CTCTp, H: CTpC, J: CRpC, TTp (turn)"
-    expect words[9..].join(" ") == "1A 2 3 4F 5B 6 7 8G 9D 10 11 12H 13E 14 15 16J"
+    expect drawn.lace.pins.map(pin => pin.number.words).join(" ")
+      == "1A 2 3 4F 5B 6 7 8G 9D 10 11 12H 13E 14 15 16J"
   })
 }
 
@@ -554,9 +554,11 @@ test "a piece made to measure can be worked in rows" with scenarios {
     expect run_command("net out --pairs 4 --length 15 --paper a4 --order rows")
       == CommandResult { stdout }
 
-    for name in ["pins.svg", pages_name] {
-      picture = read_file("out/{name}") else panic("there's no {name}")
-      expect reading.between(picture, "<circle cx='10' cy='0'", "</text>").ends_with(">2")
+    svg = read_file("out/pins.svg") else panic("there's no pattern")
+    html = read_file(pages_path) else panic("there are no pages")
+    window = reading.read_pages(html)[0].window else panic("the first page has no lace")
+    for lace in [reading.read_pattern(svg).lace, window.lace] {
+      expect lace.pins.first_where(pin => pin.at() == vec2(10.0, 0.0))?.number.words == "2"
     }
   })
 }

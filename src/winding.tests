@@ -1,4 +1,3 @@
-import vectors { vec2 }
 import ./pattern
 import ./reading
 import ./samples
@@ -14,11 +13,11 @@ test to_wind {
 // Works the printed sheet with numbered bobbins, and measures each one's way on the pattern.
 fn measured_ways(ground: Ground, strip: Strip) -> List<F64> {
   printed = reading.read_sheet(samples.sheet_of(ground, strip, tracing.follow(strip)))
-  dots = reading.between(pattern.draw(ground, strip), "<g fill='#4a5563'>\n", "</g>").lines()
+  pins = reading.read_pattern(pattern.draw(ground, strip)).lace.pins
   var bobbins = List.filled_by(2 * ground.pairs, thread => thread)
   var ways = List.filled(bobbins.size, 0.0), last_pins = Map<Int, Spot>()
   for done, row in printed.rows {
-    pin = vec2(reading.measure(dots[done], "cx"), reading.measure(dots[done], "cy"))
+    pin = pins[done].at()
     for thread in row.pairs.flat_map(pair => [bobbins[2 * pair - 2], bobbins[2 * pair - 1]]) {
       if last_pins.get(thread) is some(last) { ways[thread] += (pin - last).length() }
       last_pins[thread] = pin
