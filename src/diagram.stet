@@ -119,7 +119,7 @@ pub fn lay_threads(
   }
 
   for done, crossings in tracing.crossings {
-    step = strip.steps[strip.order[done]]
+    step = strip.worked_step(done)
     ways = List.filled_by(if step.work == :turn { 1 } else { 2 }, side => {
       passed = board.hanging[step.pair + side].passed
       copy lanes[step.pair + side][passed..passed + 3]

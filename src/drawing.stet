@@ -11,6 +11,11 @@ pub fn spot(ground: Ground, point: Point) -> Spot {
   vec2(F64(point.x) * ground.grid.across, F64(point.y) * ground.grid.down)
 }
 
+// Where the pin is that's worked once `done` others have been.
+pub fn pin_spot(ground: Ground, strip: Strip, done: Size) -> Spot {
+  spot(ground, strip.worked_step(done).place)
+}
+
 // A lane's pins, with a point before the first where its pair is hung, and one after the last.
 pub fn lane_spots(ground: Ground, strip: Strip, lane: Lane) -> List<Spot> {
   pins = lane.steps.map(step => spot(ground, strip.steps[step].place))

@@ -35,7 +35,7 @@ pub fn Numbering.new(
   lines = lines_from_pins(strip, lanes)
   pins = List.filled_by(strip.order.size, done => Subject {
     label: labels[done],
-    at: drawing.spot(ground, strip.steps[strip.order[done]].place),
+    at: drawing.pin_spot(ground, strip, done),
     directions: clearest_directions(lines[strip.order[done]]),
   })
 

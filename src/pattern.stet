@@ -72,7 +72,7 @@ pub fn Pricking.new(ground: Ground, strip: Strip, largest_font: F64 = 2.0) -> Pr
   pairs =
     List.filled_by(lanes.size, pair => Number { middle: numbers.pairs[pair], words: "{pair + 1}" })
   pins = List.filled_by(kinds.size, done => Pin {
-    at: drawing.spot(ground, strip.steps[strip.order[done]].place),
+    at: drawing.pin_spot(ground, strip, done),
     dot: kinds[done].dot,
     number: Number { middle: numbers.pins[done], words: labels[done] },
   })

@@ -35,8 +35,8 @@ pub fn summary(ground: Ground, strip: Strip) -> Text {
 
 fn write_pins<E>(strip: Strip, add: fn(Str) fails E) {
   var rows: List<List<Text>> = [["Pin", "Pairs", "Moves", "Stitch"]]
-  for done, index in strip.order {
-    step = strip.steps[index]
+  for done in 0..strip.order.size {
+    step = strip.worked_step(done)
     pairs = if step.work == :turn { "{step.pair + 1}" } else { "{step.pair + 1}-{step.pair + 2}" }
     name = name_of(step, strip.stitches)
     rows.push(["{done + 1}", pairs, moves.spell(strip.moves(step)), name])

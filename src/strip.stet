@@ -192,6 +192,9 @@ pub fn name_of(step: Step, stitches: [Stitch]) -> Text {
   }
 }
 
+// The step that's worked once `done` others have been. Its pin's number is `done + 1`.
+pub fn Strip.worked_step(self, done: Size) -> Step { @steps[@order[done]] }
+
 pub fn Strip.moves(self, step: Step) -> [Move] {
   match step.work {
     :stitch(stitch) => @stitches[stitch].moves

@@ -50,7 +50,7 @@ pub fn lay_threads(ground: Ground, strip: Strip, tracing: Tracing) -> List<List<
   }
 
   for done, crossings in tracing.crossings {
-    step = strip.steps[strip.order[done]]
+    step = strip.worked_step(done)
     net.add_pin(drawing.spot(ground, step.place), crossings, step.work == :turn)
   }
 

@@ -14,7 +14,7 @@ const spare_millimeters = 300.0
 pub fn centimeters(ground: Ground, strip: Strip, tracing: Tracing) -> List<Int> {
   var routes = List.filled(tracing.finish.size, List<Spot>())
   for done, threads in tracing.worked {
-    pin = drawing.spot(ground, strip.steps[strip.order[done]].place)
+    pin = drawing.pin_spot(ground, strip, done)
     for thread in threads { routes[thread].push(pin) }
   }
 
