@@ -5,6 +5,10 @@ import ./grid { Point }
 import ./ground { Ground }
 import ./strip { Lane, Strip }
 
+// The fonts of the pattern and its pages.
+pub const title_size = 4.0
+pub const note_size = 2.5
+
 pub type Spot = Vec2<F64>
 
 pub fn spot(ground: Ground, point: Point) -> Spot {
@@ -81,6 +85,12 @@ pub fn coordinates(point: Spot, places: Size = 3) -> Text {
 
 pub fn label(at: Spot, words: Str, places: Size = 3) -> Html {
   "<text x='{number(at.x, places)}' y='{number(at.y, places)}' dy='0.35em'>{words}</text>\n"
+}
+
+// For checking that the printer hasn't scaled the sheet.
+pub fn ruler(at: Spot) -> Html {
+  words = label(at + vec2(22.0, 0.0), "20 mm")
+  "<path d='M{coordinates(at)}m0,-1v2m0,-1h20m0,-1v2' fill='none' stroke='#000' stroke-width='0.2'/>{words}"
 }
 
 // The room for a line of text. Viewers' fonts differ, so this goes by a wide one. README.md gives

@@ -2,9 +2,9 @@
 import markup
 import vectors { vec2 }
 import ./cutting { Cutting }
-import ./drawing { Area, Spot, coordinates, label, number }
+import ./drawing { Area, Spot, coordinates, label, note_size, number, title_size }
 import ./ground { Ground }
-import ./pattern { Pricking, note_size, title_size }
+import ./pricking { Pricking }
 import ./sheet
 import ./strip { Strip }
 
@@ -174,7 +174,7 @@ fn cut_out(pricking: Pricking, window: Area) -> Html {
 fn document(name: Str, summary: Str, pages: [Page], paper: Paper) -> Text {
   title = label(vec2(1.0, 2.6), name)
   title_font = min(title_size, F64(paper.width - 2) / drawing.title_width(name, 1.0))
-  ruler = pattern.ruler(spot(paper.width - 33, 7))
+  ruler = drawing.ruler(spot(paper.width - 33, 7))
   var sections = List<Html>()
   for index, page in pages {
     count = label(spot(1, 7), "Page {index + 1} of {pages.size}")

@@ -1,5 +1,6 @@
 import ./ground { Spacing }
 import ./moves { Move }
+import ./pattern
 import ./reading { KeyLine, Lace, Print, attribute }
 import ./samples { torchon_file }
 

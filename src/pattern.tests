@@ -1,5 +1,7 @@
+import ./drawing { Spot }
 import ./grid { Point }
 import ./ground { Spacing }
+import ./moves
 import ./reading { Pattern, attribute }
 import ./samples
 import ./tracing
@@ -26,32 +28,10 @@ test "each pin is drawn once, at life size, with its number in the working order
   }
 }
 
-test "a pair's line runs through its pins, with an arrow where it doesn't go down" {
-  expect pair_line([vec2(0.0, 0.0), vec2(0.0, 5.0), vec2(5.0, 5.0)], 1.0).text()
-    == "<path d='M0,0 0,5 5,5M2,5.6 3,5 2,4.4'/>\n"
-}
-
-test "a window has the steps of a lane that reach it, even from pins outside it" {
-  lane = [0.0, 10.0, 20.0, 30.0, 11.0, 5.0].map(y => vec2(1.0, y))
-  window = Area { low: vec2(0.0, 12.0), high: vec2(2.0, 18.0) }
-  expect stretches_in(lane, window) == [copy lane[1..3], copy lane[3..5]]
-  expect stretches_in(lane, window.grown(20.0)) == [lane]
-}
-
 test "a ground's name can't add markup" {
   ground = Ground { ..samples.all()[0], name: "<script>&" }
   svg = draw(ground, Strip(ground))
   expect svg.contains("&lt;script&gt;&amp;") and not svg.contains("<script")
-}
-
-test "stitches that are worked differently have different inks" {
-  var ground = samples.rose()
-  for twists, edit stitch in ground.stitches {
-    stitch.moves = [moves.Move.cross, :pin] + List.filled(twists, moves.Move.twist)
-  }
-
-  dots = Key(Strip(ground)).captions.map((_, kind) => kind.dot).filter(dot => not dot.is_hollow)
-  expect Set.of(dots.map(dot => dot.ink)).size == 12
 }
 
 test "longer numbers are written smaller" {
@@ -133,18 +113,6 @@ test "22 kinds of stitch can be told apart without their inks" {
 
 test "the pattern agrees with the sheet however many kinds of stitch it has" {
   expect_same_work_as_sheet(samples.sampler(each(1, 6, 7, 19, 20, 22, 368, 381)))
-}
-
-test "the letters run in order, as far as a strip could need them" {
-  capitals =
-    "ABCDEFGHIJKLMNOPQRSTUVWXYZ".char_list().filter(letter => not "CLPRTIO".contains("{letter}"))
-  var words: List<Text> = [""], expected = List<Text>()
-  while expected.size < 100_000 {
-    words = words.flat_map(word => capitals.map(letter => "{word}{letter}"))
-    expected += words
-  }
-
-  for kind, word in expected { expect letter_of(kind) == word }
 }
 
 test "stitches with the same moves are one kind, and the turn is none" {
