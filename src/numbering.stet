@@ -45,10 +45,13 @@ pub fn Numbering.new(
   var font_size = min(largest_font, 0.9 * drawing.shortest_step(ground) / F64(longest))
   loop {
     if fit(pairs, pins, font_size) is some(numbering) { return numbering }
-    font_size *= 0.9
+    font_size = smaller_font(font_size)
     if font_size < 0.001 { panic("two numbers name the same place") }
   }
 }
+
+// The next size to try, when the numbers don't fit.
+pub fn smaller_font(font_size: F64) -> F64 { font_size * 0.9 }
 
 // Half of the width and height that a number takes up. The tail of a J or a Q hangs below the rest.
 pub fn half_size(label: Str, font_size: F64) -> Spot {

@@ -4,6 +4,7 @@ import vectors { vec2 }
 import ./cutting { Cutting }
 import ./drawing { Area, Spot, coordinates, label, note_size, number, title_size }
 import ./ground { Ground }
+import ./numbering
 import ./pricking { Pricking }
 import ./sheet
 import ./strip { Strip }
@@ -37,34 +38,38 @@ pub TooManyPages is Shown {
 }
 
 pub fn draw(ground: Ground, strip: Strip, paper: Paper) -> Text {
-  pricking = Pricking(ground, strip)
-  pages = pages_of(pricking, paper) catch too_many {
-    if ground.order == :diagonal or not fits_diagonally(ground, paper) { fail too_many }
-    with_smaller_numbers(ground, strip, paper, pricking.font_size)
-  }
-
+  pages = lay_out(ground, strip, paper) else fail TooManyPages {}
   document(ground.name, sheet.summary(ground, strip), pages, paper)
 }
 
-fn fits_diagonally(ground: Ground, paper: Paper) -> Bool {
-  diagonal = Ground { ..ground, order: :diagonal }
-  _ = pages_of(Pricking(diagonal, Strip(diagonal)), paper) catch _ { return false }
-  true
-}
+// Returns none if there would be too many pages.
+//
+// Any ground that can be worked diagonally has to be workable in rows too. But rows can put longer
+// numbers at the lace's edge, and those may need another column of pages. So where only the rows
+// have too many pages, their numbers shrink until they fit.
+fn lay_out(ground: Ground, strip: Strip, paper: Paper) -> List<Page>? {
+  usual = Pricking(ground, strip)
+  if pages_of(usual, paper) is some(pages) { return pages }
+  if ground.order == :diagonal { return none }
 
-// Rows can put longer numbers at the lace's edge, which mustn't be what gets it refused.
-fn with_smaller_numbers(ground: Ground, strip: Strip, paper: Paper, usual_font: F64) -> List<Page> {
-  var font_size = usual_font
+  diagonal = Ground { ..ground, order: :diagonal }
+  diagonal_strip = Strip(diagonal) catch _ { panic("a strip is refused in only one order") }
+  if pages_of(Pricking(diagonal, diagonal_strip), paper) is none { return none }
+
+  var font_size = usual.font_size
   for _ in 0..most_shrinks {
-    font_size *= 0.9
-    return pages_of(Pricking(ground, strip, font_size), paper) catch _ { continue }
+    font_size = numbering.smaller_font(font_size)
+    return pages_of(Pricking(ground, strip, font_size), paper) else continue
   }
 
-  fail TooManyPages {}
+  none
 }
 
-fn pages_of(pricking: Pricking, paper: Paper) -> List<Page> {
+// Returns none if there would be too many.
+fn pages_of(pricking: Pricking, paper: Paper) -> List<Page>? {
   plan = Plan(pricking, paper)
+  if plan.rows.count() > most_pages / plan.columns.count() { return none }
+
   var pages = List<Page>()
   for row in 0..plan.rows.count() {
     for column in 0..plan.columns.count() {
@@ -82,7 +87,7 @@ fn pages_of(pricking: Pricking, paper: Paper) -> List<Page> {
     for body in pricking.key.fill(plan.frame()) { pages.push(Page { place: "Key", body }) }
   }
 
-  if pages.size > most_pages { fail TooManyPages {} }
+  if pages.size > most_pages { return none }
   pages
 }
 
@@ -95,7 +100,6 @@ fn Plan.new(pricking: Pricking, paper: Paper) -> Plan {
   (area, largest) = (pricking.area(), pricking.largest_whole())
   columns = cut(area.size().x, paper.width - 2 * gutter, largest.x)
   rows = cut(area.size().y, paper.height - heading_height - 2 * gutter, largest.y)
-  if rows.count() > most_pages / columns.count() { fail TooManyPages {} }
   Plan { corner: area.low, columns, rows }
 }
 
