@@ -1,4 +1,5 @@
-// What the two pictures share. Lengths are in millimeters, and y grows downward.
+// Where things lie at life size, and the pieces of SVG that the pictures share. The winding
+// measures by the same places. Lengths are in millimeters, and y grows downward.
 import markup
 import vectors { Vec2, vec2 }
 import ./grid { Point }
@@ -11,6 +12,7 @@ pub const note_size = 2.5
 
 pub type Spot = Vec2<F64>
 
+// Where a point of the graph paper lies, given in columns and rows.
 pub fn spot(ground: Ground, point: Point) -> Spot {
   vec2(F64(point.x) * ground.grid.across, F64(point.y) * ground.grid.down)
 }

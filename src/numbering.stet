@@ -97,7 +97,7 @@ fn clearest_directions(lines: [Spot]) -> List<Spot> {
 }
 
 fn fit(pairs: [Subject], pins: [Subject], font_size: F64) -> Numbering? {
-  var printed = Paper { cell_size: 4.0 * font_size }
+  var printed = AreaIndex { cell_size: 4.0 * font_size }
   for pin in pins {
     dot = Area.at(pin.at).grown(1.25 * dot_radius * font_size)
     if not printed.is_free(dot) { return none }
@@ -112,8 +112,8 @@ fn fit(pairs: [Subject], pins: [Subject], font_size: F64) -> Numbering? {
 }
 
 // Puts each subject's number in the first of its directions that has room.
-fn place(subjects: [Subject], font_size: F64, edit printed: Paper) -> List<Spot>? {
-  var named = Paper { cell_size: printed.cell_size }, places = List<Spot>()
+fn place(subjects: [Subject], font_size: F64, edit printed: AreaIndex) -> List<Spot>? {
+  var named = AreaIndex { cell_size: printed.cell_size }, places = List<Spot>()
   for subject in subjects { named.add(Area.at(subject.at)) }
 
   for subject in subjects {
@@ -135,16 +135,16 @@ fn place(subjects: [Subject], font_size: F64, edit printed: Paper) -> List<Spot>
 }
 
 // Areas, listed under each square cell that they touch.
-type Paper { cell_size: F64, cells: Map<(Int, Int), List<Area>> = Map() }
+type AreaIndex { cell_size: F64, cells: Map<(Int, Int), List<Area>> = Map() }
 
-fn Paper.add(edit self, area: Area) {
+fn AreaIndex.add(edit self, area: Area) {
   for cell in @cells_under(area) { @cells.get_or_insert(cell, []).push(area) }
 }
 
-fn Paper.is_free(self, area: Area) -> Bool { not @any_touching(area, _ => true) }
+fn AreaIndex.is_free(self, area: Area) -> Bool { not @any_touching(area, _ => true) }
 
-// Whether `own` is clearly the nearest to `at`, on a paper whose areas are points.
-fn Paper.is_nearest(self, own: Spot, at: Spot) -> Bool {
+// Whether `own` is clearly the nearest to `at`, in an index whose areas are points.
+fn AreaIndex.is_nearest(self, own: Spot, at: Spot) -> Bool {
   radius = least_lead * (own - at).length()
   not @any_touching(
     Area.at(at).grown(radius),
@@ -152,13 +152,13 @@ fn Paper.is_nearest(self, own: Spot, at: Spot) -> Bool {
   )
 }
 
-fn Paper.any_touching(self, area: Area, test: fn(Area) -> Bool) -> Bool {
+fn AreaIndex.any_touching(self, area: Area, test: fn(Area) -> Bool) -> Bool {
   @cells_under(area).any(cell => {
     @cells.get(cell) is some(others) and others.any(other => other.touches(area) and test(other))
   })
 }
 
-fn Paper.cells_under(self, area: Area) -> List<(Int, Int)> {
+fn AreaIndex.cells_under(self, area: Area) -> List<(Int, Int)> {
   var cells = List<(Int, Int)>()
   for x in band_of(area.low.x, @cell_size)..=band_of(area.high.x, @cell_size) {
     for y in band_of(area.low.y, @cell_size)..=band_of(area.high.y, @cell_size) {

@@ -110,27 +110,27 @@ fn cut(extent: F64, piece: Int, largest: F64) -> Cutting {
 
 fn round_up(length: F64) -> Int { length.ceil().to_int() else panic("a length is too long") }
 
-fn spot(x: Int, y: Int) -> Spot { vec2(F64(x), F64(y)) }
+fn millimeters(x: Int, y: Int) -> Spot { vec2(F64(x), F64(y)) }
 
 // Where a page's part of the pattern begins on it.
-const window_corner = spot(gutter, heading_height + gutter)
+const window_corner = millimeters(gutter, heading_height + gutter)
 
 // The part of the pattern that a page shows.
 fn Plan.window(self, row: Int, column: Int) -> Area {
-  low = @corner + spot(@columns.start(column), @rows.start(row))
-  Area { low, high: low + spot(@columns.piece, @rows.piece) }
+  low = @corner + millimeters(@columns.start(column), @rows.start(row))
+  Area { low, high: low + millimeters(@columns.piece, @rows.piece) }
 }
 
 // Where the window is on its page.
 fn Plan.frame(self) -> Area {
-  Area { low: window_corner, high: window_corner + spot(@columns.piece, @rows.piece) }
+  Area { low: window_corner, high: window_corner + millimeters(@columns.piece, @rows.piece) }
 }
 
 // What's free on the last page, below the pattern and beside it. An overlap may be trimmed off.
 fn Plan.spare_rooms(self) -> List<Area> {
   [
-    spot(trimmed(@columns), used(@rows) + key_gap),
-    spot(used(@columns) + key_gap, trimmed(@rows)),
+    millimeters(trimmed(@columns), used(@rows) + key_gap),
+    millimeters(used(@columns) + key_gap, trimmed(@rows)),
   ].map(corner => Area { ..@frame(), low: window_corner + corner })
 }
 
@@ -143,7 +143,7 @@ fn trimmed(cutting: Cutting) -> Int {
 
 // Two marks for each neighbor, at the ends of the line along the middle of their overlap.
 fn Plan.marks(self, row: Int, column: Int) -> List<Html> {
-  (size, out) = (spot(@columns.piece, @rows.piece), F64(gutter) / 2.0)
+  (size, out) = (millimeters(@columns.piece, @rows.piece), F64(gutter) / 2.0)
   var places = List<Spot>()
   for y in seams(@rows, row) { places += [vec2(-out, y), vec2(size.x + out, y)] }
   for x in seams(@columns, column) { places += [vec2(x, -out), vec2(x, size.y + out)] }
@@ -178,16 +178,16 @@ fn cut_out(pricking: Pricking, window: Area) -> Html {
 fn document(name: Str, summary: Str, pages: [Page], paper: Paper) -> Text {
   title = label(vec2(1.0, 2.6), name)
   title_font = min(title_size, F64(paper.width - 2) / drawing.title_width(name, 1.0))
-  ruler = drawing.ruler(spot(paper.width - 33, 7))
+  ruler = drawing.ruler(millimeters(paper.width - 33, 7))
   var sections = List<Html>()
   for index, page in pages {
-    count = label(spot(1, 7), "Page {index + 1} of {pages.size}")
+    count = label(millimeters(1, 7), "Page {index + 1} of {pages.size}")
     sections.push("""
       <section>
       <svg xmlns='http://www.w3.org/2000/svg' width='{paper.width}mm' height='{paper.height}mm' viewBox='0 0 {paper.width} {paper.height}' font-family='sans-serif'>
       <g font-size='{number(title_font)}' font-weight='bold'>{title}</g>
       <g font-size='{number(note_size)}'>
-      {count}{label(spot(28, 7), page.place)}{label(spot(62, 7), summary)}{ruler}</g>
+      {count}{label(millimeters(28, 7), page.place)}{label(millimeters(62, 7), summary)}{ruler}</g>
       {page.body}</svg>
       </section>
 

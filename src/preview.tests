@@ -262,10 +262,10 @@ test "threads that would settle across each other are still shown as they're wor
   expect_same_crossings_as_sheet(ground)
 }
 
-type Paper = square | finest | coarse | wide | tall
+type GridShape = square | finest | coarse | wide | tall
 
-fn spacing_of(paper: Paper) -> Spacing {
-  (across, down) = match paper {
+fn spacing_of(shape: GridShape) -> Spacing {
+  (across, down) = match shape {
     :square => (5.0, 5.0)
     :finest => (0.1, 0.1)
     :coarse => (1000.0, 1000.0)
@@ -279,14 +279,14 @@ fn spacing_of(paper: Paper) -> Spacing {
 test "the preview agrees with the sheet whatever the moves and the grid are" (
   seed: u64,
   pairs: Width,
-  paper: Paper,
+  shape: GridShape,
 ) {
   set_time_limit(120s)
   expect_same_crossings_as_sheet(Ground {
     ..samples.reworked(seed),
     pairs,
     repeats: 1,
-    grid: spacing_of(paper),
+    grid: spacing_of(shape),
   })
 }
 

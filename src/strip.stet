@@ -77,7 +77,7 @@ pub type Strip {
   // names.
   claim every step in @steps { fits(step, @lanes.size) }
   claim every pair, lane in @lanes { is_route_of(lane.steps, @steps, pair) }
-  // No strip is large enough to use up the memory.
+  // A strip is within both limits. It can still take gigabytes to draw, as NOTES.md records.
   claim @steps.size <= most_pins
   claim @steps.sum(step => moves_at(step, @stitches, @edge)) <= most_moves
   // No pair hangs idle.
