@@ -95,26 +95,33 @@ pub fn ruler(at: Spot) -> Html {
   "<path d='M{coordinates(at)}m0,-1v2m0,-1h20m0,-1v2' fill='none' stroke='#000' stroke-width='0.2'/>{words}"
 }
 
-// The room for a line of text. Viewers' fonts differ, so this goes by a wide one. README.md gives
-// the figures.
+// The room for a character, in hundredths of the font's size, as README.md gives it. Viewers' fonts
+// differ, so this goes by a wide one.
+table room_for(letter: Char) -> Room {
+  'M' or 'W' or 'm' or 'w' or '%' or '@' => 100
+  'A'..='Z' or '#' or '&' or '+' or '<' or '=' or '>' or '^' or '~' => 81
+  ' '..='~'                              => 62
+  else                                   => 157
+}
+
+// Every character gets a digit's room, and a whole number of steps more.
+type Room = Int where (it - digit_room) % room_step == 0
+const digit_room = 62
+const room_step = 19
+
+// The room for a line of text. It sizes the titles and the key, and it also places the numbers of
+// the pins and the pairs, so a change here can move those and change the count of pages.
 pub fn text_width(words: Str, font_size: F64) -> F64 {
   letters = words.char_list()
-  steps = letters.sum(letter => steps_wider(letter))
-  0.62 * font_size * F64(letters.size) + 0.19 * font_size * F64(steps)
+  steps = letters.sum(letter => (room_for(letter) - digit_room) / room_step)
+
+  // A single sum would round differently, which is enough to change the pictures.
+  F64(digit_room) / 100.0 * font_size * F64(letters.size)
+    + F64(room_step) / 100.0 * font_size * F64(steps)
 }
 
 // A title may be bold, and made of nothing but the widest letters of their sorts.
 pub fn title_width(name: Str, font_size: F64) -> F64 { 1.25 * text_width(name, font_size) }
-
-// How much more room a character gets than a digit does.
-fn steps_wider(letter: Char) -> Int {
-  match letter {
-    'M' | 'W' | 'm' | 'w' | '%' | '@' => 2
-    'A'..='Z' | '#' | '&' | '+' | '<' | '=' | '>' | '^' | '~' => 1
-    ' '..='~' => 0
-    else => 5
-  }
-}
 
 // A whole SVG file, which prints `zoom` times as large as life. The page needs as many decimal
 // places as what's drawn on it.
