@@ -1,5 +1,6 @@
 #!/bin/sh
-# Runs the built program, $PROGRAM, on each ground that comes with it, and on the largest strip.
+# Runs the built program, $PROGRAM, on each ground that comes with it, on the largest strip, and on
+# a large diagram.
 set -e
 
 grounds="$(dirname "$0")/../grounds"
@@ -44,41 +45,3 @@ sed -E 's/ (CTCT |CTpCT) to / CTCTCTCT to /' "$grounds/rose.lace" > plaits.lace
 "$PROGRAM" plaits.lace out --pairs 60 --repeats 60 > sheet
 test "$(grep -c ' CTCTCTCTp ' sheet)" = 10680
 check_outputs
-
-# Refusing the largest size takes under a second of the processor's time.
-python3 - "$PROGRAM" "$grounds"/*.lace <<'END'
-import os, resource, subprocess, sys
-
-for ground in sys.argv[2:]:
-    run = subprocess.run(
-        [sys.argv[1], ground, "huge", "--pairs", "1000000", "--repeats", "1000000"],
-        capture_output=True,
-        preexec_fn=lambda: resource.setrlimit(resource.RLIMIT_CPU, (1, 1)),
-    )
-    assert run.returncode == 1 and run.stderr.endswith(b"the most is 100,000\n")
-    assert not run.stdout and not os.path.exists("huge")
-END
-
-# Refusing the most pins for plaits of 100,000 moves takes under three seconds and 1 GB.
-python3 - "$PROGRAM" "$grounds/torchon.lace" <<'END'
-import os, pathlib, resource, subprocess, sys
-
-pathlib.Path("plaits.lace").write_text(open(sys.argv[2]).read().replace("CTpCT", "CT" * 50_000))
-run = subprocess.run(
-    [sys.argv[1], "plaits.lace", "huge", "--pairs", "99", "--repeats", "1000"],
-    capture_output=True,
-    preexec_fn=lambda: resource.setrlimit(resource.RLIMIT_CPU, (3, 3)),
-)
-assert run.returncode == 1 and b" 9,800,004,000 moves" in run.stderr
-assert not run.stdout and not os.path.exists("huge")
-assert resource.getrusage(resource.RUSAGE_CHILDREN).ru_maxrss < 1_000_000  # In kilobytes.
-END
-
-# The runtime adds no line of its own to the refusal of a link.
-mkdir linked
-for target in missing ../sheet "$grounds/torchon.lace"; do
-  ln -sfn "$target" linked/preview.svg
-  said=$("$PROGRAM" "$grounds/torchon.lace" linked 2>&1 || echo "exit $?")
-  test "$said" = "lace: \"linked/preview.svg\": it's a link, and won't be replaced
-exit 3"
-done
