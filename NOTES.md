@@ -35,8 +35,6 @@ None.
 
 ### The strip and its sheet
 - The strip begins at row 0. If pairs go upward, its ends may slant, so that no stitch lacks a feeder.
-- Pins, pairs and threads are numbered from 1, and pairs and threads from the left. A pair's number
-  is its position on the pillow, and a thread's is the position where it started.
 - A turn isn't counted as a stitch, and there's no footside with an edge pair of its own.
 - The diagonal order takes each pin of the leftmost pair in turn, after all that it waits for.
 - A thread's way runs from its first pin to its last, through every pin at which its pair is worked,
